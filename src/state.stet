@@ -1,0 +1,24 @@
+// The stored data, and the rules that every change to it has to follow.
+import server/saved_state { Tx }
+import server/store
+import ./schema { Schema }
+
+pub type State {
+  pub tables: store.Table<Text, Schema> = store.Table(),  // by name
+}
+
+pub State is store.Tables
+
+pub const database = saved_state.Database<State>.new()
+
+pub State is saved_state.Stored {
+  keeps_members = true
+
+  fn rules(before: State, after: State, edit tx: Tx) {
+    // A new table won't compile until it's listed here.
+    State { tables } = after
+
+    // Records and previews refer to fields by position, and formulas were checked against them.
+    tx.guard_rule("a table's fields never change", tables.all_old_rows(before.tables, _ => false))
+  }
+}

@@ -1,0 +1,3 @@
+// The types that fields and formulas have.
+
+pub type Kind = text | number | date | boolean
