@@ -1,11 +1,18 @@
-// Signing up, and logging in and out.
+// Signing up, logging in and out, and giving people roles.
+import error
+import json { Json }
 import server/http { Anyone, NoLimit, Request, Response, SignedIn }
 import server/members
+import server/store
 import server/verbs { Verbs }
+import ./access { Admin, Role }
+import ./paging { Wanted }
 import ./state { database }
 
 pub fn add_routes(edit router: http.Router<Text>) {
   router.write("POST /logout", log_out)
+  router.read("GET /members", list)
+  router.write("PUT /members/:id/role", set_role)
 
   // These hash a password, so they get a longer time limit.
   router.with(members.slow, group => {
@@ -25,4 +32,25 @@ fn log_in(_: Anyone<NoLimit>, request: Request) -> Response {
 
 fn log_out(caller: SignedIn<Text>, request: Request) -> Response {
   members.log_out(request, caller, database)
+}
+
+data MemberView is Json { id: Text, name: Text, role: Role }
+
+fn list(_: Admin, wanted: Wanted) -> Response {
+  page = database.members().list(wanted.from, wanted.limit)
+  items = page.items.map(member => {
+    MemberView { id: member.id, name: member.name, role: Role.of_rank(member.role) }
+  })
+
+  paging.respond(store.Page { items, next: page.next })
+}
+
+data NewRole is Json { role: Role }
+
+fn set_role(admin: Admin, request: Request, id: Str, new: NewRole) -> Response {
+  database.write(request, admin, (_, tx) => {
+    _ = error.found(tx.members.get(id))
+    members.set_role(edit tx, id, new.role.rank, members.as_staff(admin), database)
+    http.empty(204)
+  })
 }

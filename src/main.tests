@@ -1,18 +1,41 @@
 // These tests run the real server on a simulated network, disk and clock.
+import json
+import server/access_test { Customer }
+import server/request_search
 import server/scenarios { TestClient, anonymous, as_user, kill, start }
 
-fn with_server(scenario: fn()) { scenarios.run(main, scenario) }
+fn with_server(scenario: fn()) {
+  scenarios.run(main, settings: ["ADMIN_NAME=root", "ADMIN_PASSWORD=a long password"], scenario)
+}
 
-fn sign_up(name: Str) -> TestClient {
-  as_user(name).with_login(anonymous().post("/join", "name={name}&password={name}+password", :form))
+fn log_in_admin() -> TestClient {
+  as_user("root")
+    .with_login(anonymous().post("/login", "name=root&password=a+long+password", :form))
+}
+
+data Person { client: TestClient, id: Text }
+
+fn add_person(admin: TestClient, name: Str, role: Role) -> Person {
+  joined = anonymous().post("/join", "name={name}&password={name}+password", :form)
+  id = joined.text_at("id")
+  expect admin.put("/members/{id}/role", json.object().put("role", role.name).finish()).status()
+    == 204
+  Person { client: as_user(name).with_login(joined), id }
+}
+
+// Runs a scenario with Ann, who is an analyst, and Mia, who is a manager.
+fn with_team(scenario: fn(TestClient, TestClient)) {
+  with_server(() => {
+    root = log_in_admin()
+    scenario(add_person(root, "ann", :analyst).client, add_person(root, "mia", :manager).client)
+  })
 }
 
 const tickets =
   `{"name":"tickets","fields":{"title":"text","status":"text","priority":"number","due":"date"}}`
 
 test "a table is made once, and survives a crash" with scenarios {
-  with_server(() => {
-    mia = sign_up("mia")
+  with_team((_, mia) => {
     made = mia.post("/tables", tickets)
     expect made.status() == 201 and made.body == tickets
 
@@ -23,8 +46,7 @@ test "a table is made once, and survives a crash" with scenarios {
 }
 
 test "a table needs fields that a formula can name, of known types" with scenarios {
-  with_server(() => {
-    mia = sign_up("mia")
+  with_team((_, mia) => {
     for fields in [
       `{}`,
       `{"and":"text"}`,
@@ -35,4 +57,49 @@ test "a table needs fields that a formula can name, of known types" with scenari
       expect mia.post("/tables", `{"name":"t","fields":` + fields + "}").status() == 400
     }
   })
+}
+
+test "a member's role applies from their next request" with scenarios {
+  with_server(() => {
+    root = log_in_admin()
+    Person { client: bo, id } = add_person(root, "bo", :guest)
+    expect anonymous().get("/tables").status() == 401
+    expect bo.get("/tables").status() == 403
+    expect bo.put("/members/{id}/role", `{"role":"manager"}`).status() == 403
+
+    expect root.put("/members/{id}/role", `{"role":"analyst"}`).status() == 204
+    expect root.get("/members").text_at("items.1.role") == "analyst"
+    expect bo.get("/tables").body == `{"items":[],"next":null}`
+    expect bo.post("/tables", tickets).status() == 403
+    expect root.put("/members/nobody/role", `{"role":"analyst"}`).status() == 404
+  })
+}
+
+// Gives the next two tests a person in each role, and a request that works for each route.
+fn set_up_team(name: Str) -> Customer {
+  root = log_in_admin()
+  manager = add_person(root, "{name}-manager", :manager).client
+  analyst = add_person(root, "{name}-analyst", :analyst).client
+  guest = add_person(root, "{name}-guest", :guest).client
+  expect manager.post("/tables", tickets.replace("tickets", name)).status() == 201
+  Customer {
+    people: [root, manager, analyst],
+    refused: [
+      (guest, "/* except /join /login /logout /healthz"),
+      (analyst, "POST /tables"),
+      (analyst, "/members/*"),
+      (manager, "/members/*"),
+    ],
+  }
+}
+
+test "each route refuses the roles that may not use it" with scenarios {
+  set_time_limit(5m)
+  access_test.run(with_server, set_up_team, [:shared("/*")])
+}
+
+// This sends thousands of generated requests, and fails if one breaks a rule in state.stet, causes
+// a panic or gets a 500.
+test "no sequence of requests breaks a rule" (seed: request_search.Seed) with scenarios {
+  request_search.run(with_server, seed, set_up_team)
 }

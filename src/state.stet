@@ -1,6 +1,7 @@
 // The stored data, and the rules that every change to it has to follow.
 import server/saved_state { Tx }
 import server/store
+import ./access { Role }
 import ./schema { Schema }
 
 pub type State {
@@ -20,5 +21,11 @@ pub State is saved_state.Stored {
 
     // Records and previews refer to fields by position, and formulas were checked against them.
     tx.guard_rule("a table's fields never change", tables.all_old_rows(before.tables, _ => false))
+
+    is_manager = tx.role >= Role.manager.rank
+    tx.guard_rule(
+      "only a manager adds a table",
+      tables.all_changes(before.tables, (_, _, _) => is_manager),
+    )
   }
 }

@@ -1,0 +1,20 @@
+// Who may do what. Everyone who has been given a role works on the same tables.
+import server/http
+import server/verbs
+
+// Each role includes those above it. Someone who has just joined is a guest, and can see nothing.
+pub table Role | rank: Int {
+  guest        | 0
+  analyst      | 1
+  manager      | 2
+  admin        | 3
+}
+
+pub fn Role.of_rank(rank: Int) -> Role {
+  Role.all.first_where(role => role.rank == rank) else panic("every rank comes from a Role")
+}
+
+// A handler takes one of these to say who may call it.
+pub type Analyst = verbs.HasRole<Text, 1>
+pub type Manager = verbs.HasRole<Text, 2>
+pub type Admin = http.Staff<Text>
