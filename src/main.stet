@@ -11,12 +11,15 @@ import server/members
 import server/saved_state
 import ./access { Role }
 import ./accounts
+import ./failures
+import ./records
 import ./state { database }
 import ./tables
 
 fn add_routes(edit router: http.Router<Text>) {
   accounts.add_routes(edit router)
   tables.add_routes(edit router)
+  records.add_routes(edit router)
   router.health("/healthz", () => true)
 }
 
@@ -40,7 +43,7 @@ fn main() {
         port,
         http_config,
         sign_in,
-        http.coded_errors,
+        failures.respond,
         add_routes,
         store: database.upkeep(),
       )

@@ -2,7 +2,7 @@
 import json
 import server/access_test { Customer }
 import server/request_search
-import server/scenarios { TestClient, anonymous, as_user, kill, start }
+import server/scenarios { Reply, TestClient, anonymous, as_user, kill, start }
 
 fn with_server(scenario: fn()) {
   scenarios.run(main, settings: ["ADMIN_NAME=root", "ADMIN_PASSWORD=a long password"], scenario)
@@ -75,13 +75,69 @@ test "a member's role applies from their next request" with scenarios {
   })
 }
 
+const four_tickets = """
+  \{"records": [
+    \{"title": "Printer", "status": "open", "priority": 1, "due": "2027-03-10"},
+    \{"title": "Laptop", "status": "open", "priority": 3, "due": "2027-03-30"},
+    \{"title": "Badge", "status": "closed", "priority": 2, "due": "2027-03-01"},
+    \{"title": "Desk", "status": "open", "due": "2027-04-01"}
+  ]}
+  """
+
+// Returns the ids of Printer, Laptop, Badge and Desk.
+fn add_tickets(manager: TestClient, table_name: Str = "tickets") -> List<Text> {
+  expect manager.post("/tables", tickets.replace("tickets", table_name)).status() == 201
+  added = manager.post("/tables/{table_name}/records", four_tickets)
+  List.filled_by(4, index => added.text_at("ids.{index}"))
+}
+
+fn change(client: TestClient, id: Str, values: Str) -> Reply {
+  client.patch("/tables/tickets/records/{id}", "\{\"values\":{values}}")
+}
+
+fn ticket(client: TestClient, id: Str) -> Text {
+  client.get("/tables/tickets/records/{id}").json_at("values")
+}
+
+test "records are added, paged, changed and removed" with scenarios {
+  with_team((ann, mia) => {
+    ids = add_tickets(mia)
+    first = ann.get("/tables/tickets/records?limit=3")
+    rest = ann.get("/tables/tickets/records?from={first.text_at("next")}")
+    expect first.int_at("items.size") == 3 and rest.text_at("items.0.id") == ids[3]
+    expect rest.json_at("items.0.values")
+      == `{"title":"Desk","status":"open","priority":null,"due":"2027-04-01"}`
+
+    expect change(ann, ids[0], `{"priority":2.50,"due":null}`).status() == 200
+    expect ticket(ann, ids[0]) == `{"title":"Printer","status":"open","priority":2.5,"due":null}`
+
+    expect ann.delete("/tables/tickets/records/{ids[0]}").status() == 204
+    expect ann.delete("/tables/tickets/records/{ids[0]}").status() == 404
+    expect change(ann, ids[0], `{}`).status() == 404
+    expect ann.get("/tables/orders/records").status() == 404
+  })
+}
+
+test "a batch with one bad value adds nothing, and says where it is" with scenarios {
+  with_team((ann, mia) => {
+    ids = add_tickets(mia)
+    refused = ann.post("/tables/tickets/records", `{"records":[{},{"due":"soon"}]}`)
+    expect refused.status() == 400
+    expect refused.text_at("message") == "records[1].due: must be null or a date such as 2027-01-31"
+    expect ann.get("/tables/tickets/records").int_at("items.size") == 4
+    expect change(ann, ids[0], `{"owner":"me"}`).text_at("field") == "values.owner"
+  })
+}
+
 // Gives the next two tests a person in each role, and a request that works for each route.
 fn set_up_team(name: Str) -> Customer {
   root = log_in_admin()
   manager = add_person(root, "{name}-manager", :manager).client
   analyst = add_person(root, "{name}-analyst", :analyst).client
   guest = add_person(root, "{name}-guest", :guest).client
-  expect manager.post("/tables", tickets.replace("tickets", name)).status() == 201
+  ids = add_tickets(manager, name)
+  expect analyst.patch("/tables/{name}/records/{ids[0]}", `{"values":{"priority":2}}`).status()
+    == 200
   Customer {
     people: [root, manager, analyst],
     refused: [

@@ -1,5 +1,5 @@
-// The shape of a table: its fields, and their types.
-import ./value { Kind }
+// A table's fields, and the records that hold a value for each of them.
+import ./value { Kind, Value }
 
 pub const max_fields = 100
 
@@ -23,6 +23,28 @@ fn is_name(text: Str) -> Bool {
 pub data Field { name: Text, kind: Kind }
 
 pub data Schema { fields: List<Field> }
+
+// The position of a field in its schema, and of its value in a record.
+pub type Column = Size
+
+pub data Record { values: List<Value> }
+
+pub data Cell { column: Column, value: Value }
+
+pub fn Schema.column(self, name: Str) -> Column? { @fields.find_where(field => field.name == name) }
+
+pub fn Schema.blank_record(self) -> Record { Record { values: @fields.map(_ => Value.blank) } }
+
+pub fn Schema.allows(self, record: Record) -> Bool {
+  record.values.size == @fields.size
+    and every column, field in @fields { record.values[column].fits(field.kind) }
+}
+
+pub fn Record.with_cells(self, cells: [Cell]) -> Record {
+  var values = copy @values
+  for cell in cells { values[cell.column] = cell.value }
+  Record { values }
+}
 
 expect is_name("due_date2") and is_name("a".repeat(64))
 expect not is_name(each("", "2nd", "Due", "due date", "not", "a".repeat(65)))

@@ -1,0 +1,100 @@
+// The routes that add, read, change and remove single records.
+import error
+import json { Json }
+import server/http { Created, Reply, Request, Response }
+import server/verbs { Verbs }
+import ./access { Analyst }
+import ./failures
+import ./paging { Wanted }
+import ./schema { Cell, Record, Schema }
+import ./state { database }
+import ./value { Value }
+
+pub fn add_routes(edit router: http.Router<Text>) {
+  router.read("GET /tables/:name/records", list)
+  router.read("GET /tables/:name/records/:id", show)
+  router.write("DELETE /tables/:name/records/:id", delete)
+  router.with(http.Options { max_body: 8 << 20, cpu: 2s }, group => {
+    group.write("POST /tables/:name/records", add)
+    group.write("PATCH /tables/:name/records/:id", change)
+  })
+}
+
+// Values by the names of their fields, as they're sent and shown.
+type Values = Map<Text, json.Tree>
+
+// `path` says where the values are in the request.
+fn read_cells(schema: Schema, sent: Values, path: Str) -> List<Cell> {
+  sent.map((name, tree) => {
+    column = schema.column(name) else fail failures.bad_field("{path}.{name}", "isn't a field")
+    kind = schema.fields[column].kind
+    held = Value.from_json(tree, kind)
+      else fail failures.bad_field("{path}.{name}", "must be null or {value.describe(kind)}")
+    Cell { column, value: held }
+  })
+}
+
+data RecordView is Json { id: Text, values: Values }
+
+fn view_of(schema: Schema, id: Str, record: Record) -> RecordView {
+  var values = Values()
+  for column, field in schema.fields { values[field.name] = record.values[column].to_json() }
+  RecordView { id, values }
+}
+
+type Batch = List<Values> where it.size <= 10_000, "must have at most 10,000 records"
+data NewRecords is Json { records: Batch }
+data Added is Json { ids: List<Text> }
+
+fn add(analyst: Analyst, request: Request, name: Str, new: NewRecords) -> Response {
+  // A table's fields never change, so the records can be checked before other writers have to wait.
+  schema = database.state().schema(name)
+  var records = List<Record>()
+  for index, sent in new.records {
+    records.push(schema.blank_record().with_cells(read_cells(schema, sent, "records[{index}]")))
+  }
+
+  database.write(request, analyst.caller, (state, tx) => {
+    var ids = List<Text>()
+    for record in records {
+      id = tx.new_id()
+      state.records.insert((name, id), record)
+      ids.push(id)
+    }
+
+    Created(Added { ids }).respond()
+  })
+}
+
+fn list(_: Analyst, request: Request, name: Str, wanted: Wanted) -> Response {
+  paging.respond(database.read(request, state => {
+    schema = state.schema(name)
+    records = state.records.all().under(name)
+    records.page(wanted.from, wanted.limit, ((_, id), record) => view_of(schema, id, record))
+  }))
+}
+
+fn show(_: Analyst, name: Str, id: Str) -> RecordView {
+  state = database.state()
+  view_of(state.schema(name), id, error.found(state.records.get((name, id))))
+}
+
+data Changes is Json { values: Values }
+
+fn change(analyst: Analyst, request: Request, name: Str, id: Str, changes: Changes) -> Response {
+  database.write(request, analyst.caller, (state, _) => {
+    schema = state.schema(name)
+    record = error.found(state.records.get((name, id)))
+    changed = record.with_cells(read_cells(schema, changes.values, "values"))
+    state.records.put((name, id), changed)
+    http.json_of(200, view_of(schema, id, changed))
+  })
+}
+
+fn delete(analyst: Analyst, request: Request, name: Str, id: Str) -> Response {
+  database.write(request, analyst.caller, (state, _) => {
+    if not state.records.has((name, id)) { fail error.not_found() }
+    state.records.remove((name, id))
+    http.empty(204)
+  })
+}
