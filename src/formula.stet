@@ -1,0 +1,92 @@
+// A formula whose types have been checked, and how it's worked out for one record.
+import ./operations { Operation, Problem }
+import ./schema { Column, Record }
+import ./value { Value }
+
+// `and`, `or` and `not` are written with `choose`.
+pub type Formula =
+  | literal(Value)
+  | field(Column)
+  | apply(Operation, List<Formula>)
+  | choose(Formula, Formula, Formula)  // if(condition, then, otherwise)
+  | fall_back(Formula, Formula)        // coalesce(first, second)
+
+// Adds each field that it looks at to `reads`, even if it then fails. A branch that isn't taken
+// reads nothing.
+pub fn Formula.evaluate(self, record: Record, edit reads: List<Column>) -> Value fails Problem {
+  claim every column in old reads { reads.has(column) }
+
+  // No read goes unrecorded: the result is the same for any record that agrees on those fields.
+  claim if succeeds {
+    every other: Record {
+      if agree_on(reads, record, other) { meaning(self, other) == result }
+    }
+  }
+
+  match self {
+    :literal(value) => value
+    :field(column) => {
+      reads.push_unique(column)
+      record.values[column]
+    }
+    :apply(operation, arguments) => {
+      var values = List<Value>()
+      for done, argument in arguments {
+        invariant values.size == done and every column in old reads { reads.has(column) }
+        invariant every other: Record {
+          if agree_on(reads, record, other) {
+            every at in 0..done { meaning(arguments[at], other) == values[at] }
+          }
+        }
+
+        values.push(argument.evaluate(record, edit reads))
+      }
+
+      operation.apply(values)
+    }
+    :choose(condition, then, otherwise) => {
+      :boolean(holds) = condition.evaluate(record, edit reads) else fail Problem.blank_value
+      if holds { then.evaluate(record, edit reads) } else { otherwise.evaluate(record, edit reads) }
+    }
+    :fall_back(first, second) => {
+      value = first.evaluate(record, edit reads)
+      if value is :blank { second.evaluate(record, edit reads) } else { value }
+    }
+  }
+}
+
+pub spec fn agree_on(columns: [Column], a: Record, b: Record) -> Bool {
+  every column in columns { a.values.get(column) == b.values.get(column) }
+}
+
+// What a formula comes to for a record, or none if it has no result.
+pub spec fn meaning(formula: Formula, record: Record) -> Value? {
+  match formula {
+    :literal(value) => value
+    :field(column) => record.values.get(column)
+    :apply(operation, arguments) => {
+      values = arguments.map(argument => meaning(argument, record))
+      if values.has(none) {
+        none
+      } else {
+        answer(operation, values.map(value => value else :blank))
+      }
+    }
+    :choose(condition, then, otherwise) => match meaning(condition, record) {
+      some(:boolean(true)) => meaning(then, record)
+      some(:boolean(false)) => meaning(otherwise, record)
+      else => none
+    }
+    :fall_back(first, second) => {
+      if meaning(first, record) is some(:blank) {
+        meaning(second, record)
+      } else {
+        meaning(first, record)
+      }
+    }
+  }
+}
+
+fn answer(operation: Operation, values: [Value]) -> Value? {
+  operation.apply(values) catch _ { none }
+}
