@@ -55,6 +55,12 @@ pub fn Formula.evaluate(self, record: Record, edit reads: List<Column>) -> Value
   }
 }
 
+// Works out a formula whose type is boolean. A blank is neither true nor false.
+pub fn Formula.test(self, record: Record, edit reads: List<Column>) -> Bool fails Problem {
+  :boolean(holds) = @evaluate(record, edit reads) else fail Problem.blank_value
+  holds
+}
+
 pub spec fn agree_on(columns: [Column], a: Record, b: Record) -> Bool {
   every column in columns { a.values.get(column) == b.values.get(column) }
 }

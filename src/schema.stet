@@ -40,6 +40,10 @@ pub fn Schema.allows(self, record: Record) -> Bool {
     and every column, field in @fields { record.values[column].fits(field.kind) }
 }
 
+pub fn Record.cells(self, columns: [Column]) -> List<Cell> {
+  columns.map(column => Cell { column, value: @values[column] })
+}
+
 pub fn Record.with_cells(self, cells: [Cell]) -> Record {
   var values = copy @values
   for cell in cells { values[cell.column] = cell.value }
