@@ -14,7 +14,12 @@ pub type Formula =
 // Adds each field that it looks at to `reads`, even if it then fails. A branch that isn't taken
 // reads nothing.
 pub fn Formula.evaluate(self, record: Record, edit reads: List<Column>) -> Value fails Problem {
-  claim every column in old reads { reads.has(column) }
+  claim if fails { meaning(self, record) is none }
+  claim if succeeds {
+    every column: Column {
+      reads.has(column) == ((old reads).has(column) or looks_at(self, record, column))
+    }
+  }
 
   // No read goes unrecorded: the result is the same for any record that agrees on those fields.
   claim if succeeds {
@@ -32,7 +37,13 @@ pub fn Formula.evaluate(self, record: Record, edit reads: List<Column>) -> Value
     :apply(operation, arguments) => {
       var values = List<Value>()
       for done, argument in arguments {
-        invariant values.size == done and every column in old reads { reads.has(column) }
+        invariant values.size == done
+        invariant every column: Column {
+          reads.has(column)
+            == ((old reads).has(column)
+              or arguments[..done].count(each => looks_at(each, record, column)) > 0)
+        }
+
         invariant every other: Record {
           if agree_on(reads, record, other) {
             every at in 0..done { meaning(arguments[at], other) == values[at] }
@@ -90,6 +101,23 @@ pub spec fn meaning(formula: Formula, record: Record) -> Value? {
         meaning(first, record)
       }
     }
+  }
+}
+
+// Whether working the formula out for this record gets to that field.
+pub spec fn looks_at(formula: Formula, record: Record, column: Column) -> Bool {
+  match formula {
+    :literal(_) => false
+    :field(named) => named == column
+    :apply(_, arguments) => arguments.count(each => looks_at(each, record, column)) > 0
+    :choose(condition, then, otherwise) => looks_at(condition, record, column)
+      or if meaning(condition, record) is some(:boolean(true)) {
+        looks_at(then, record, column)
+      } else {
+        looks_at(otherwise, record, column)
+      }
+    :fall_back(first, second) => looks_at(first, record, column)
+      or (meaning(first, record) is some(:blank) and looks_at(second, record, column))
   }
 }
 

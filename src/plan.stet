@@ -1,5 +1,5 @@
 // What a mass edit does to one record: the preview, and later whether that preview still stands.
-import ./formula { Formula }
+import ./formula { Formula, agree_on, looks_at, meaning }
 import ./operations { Problem }
 import ./schema { Cell, Column, Record }
 import ./value { Value }
@@ -24,6 +24,26 @@ pub type Preview = ready(Plan) | failed(Failure)
 
 // Returns none if the filter leaves the record out.
 pub fn Program.preview(self, record: Record) -> Preview? {
+  claim (result is none) == (meaning(@filter, record) is some(:boolean(false)))
+  claim (result is some(:ready(_)))
+    == (meaning(@filter, record) is some(:boolean(true))
+      and every each in @assignments { meaning(each.formula, record) is not none })
+
+  // The plan holds exactly the fields that matter, as they are in this record.
+  claim if result is some(:ready(plan)) {
+    (every cell in plan.seen { record.values.get(cell.column) == cell.value })
+      and every column: Column {
+        (any cell in plan.seen { cell.column == column }) == @relies_on(record, column)
+      }
+  }
+
+  // It's right for this record, and for any other in which those fields are the same.
+  claim if result is some(:ready(plan)) {
+    plan.stands_for(record) and every other: Record {
+      if plan.stands_for(other) { @gives(other, plan.writes) }
+    }
+  }
+
   var filter_reads = List<Column>()
   is_selected = @filter.test(record, edit filter_reads) catch problem {
     return :failed(Failure { column: none, problem, seen: record.cells(filter_reads) })
@@ -32,7 +52,24 @@ pub fn Program.preview(self, record: Record) -> Preview? {
   if not is_selected { return none }
 
   var writes = List<Write>(), watched = copy filter_reads
-  for Assignment { column, formula } in @assignments {
+  for done, Assignment { column, formula } in @assignments {
+    invariant writes.size == done
+    invariant every i in 0..done {
+      writes[i].column == @assignments[i].column
+        and meaning(@assignments[i].formula, record) is not none
+    }
+
+    invariant every each: Column {
+      watched.has(each)
+        == (filter_reads.has(each) or any i in 0..done { @assignments[i].touches(record, each) })
+    }
+
+    invariant every other: Record {
+      if agree_on(watched, record, other) {
+        every i in 0..done { meaning(@assignments[i].formula, other) == writes[i].value }
+      }
+    }
+
     var reads = List<Column>()
     value = formula.evaluate(record, edit reads) catch problem {
       return :failed(Failure { column, problem, seen: record.cells(reads) })
@@ -53,6 +90,12 @@ pub type Outcome = written(Record) | set_aside(Conflict)
 // Decides what accepting does to the record as it is now, which is none if it has been deleted.
 // No formula runs here, so what's written can only be what the preview showed.
 pub fn Plan.settle(self, current: Record?) -> Outcome {
+  claim (result is :set_aside(:deleted)) == (current is none)
+  claim if current is some(record) { (result is :written(_)) == @stands_for(record) }
+  claim if current is some(record) and result is :written(after) {
+    is_result_of(after, record, @writes)
+  }
+
   record = current else return :set_aside(:deleted)
   stale = @seen.filter(cell => record.values[cell.column] != cell.value)
   if not stale.is_empty() { return :set_aside(:changed(stale.map(cell => cell.column))) }
@@ -61,4 +104,67 @@ pub fn Plan.settle(self, current: Record?) -> Outcome {
     column: write.column,
     value: write.value,
   })))
+}
+
+spec fn Assignment.touches(self, record: Record, column: Column) -> Bool {
+  column == @column or looks_at(@formula, record, column)
+}
+
+// Whether the filter or a formula uses that field for this record, or it's being written.
+pub spec fn Program.relies_on(self, record: Record, column: Column) -> Bool {
+  looks_at(@filter, record, column) or any each in @assignments { each.touches(record, column) }
+}
+
+// Whether the filter selects this record, and each write is its formula's result for it.
+pub spec fn Program.gives(self, record: Record, writes: [Write]) -> Bool {
+  meaning(@filter, record) is some(:boolean(true))
+    and writes.size == @assignments.size
+    and every i in 0..writes.size {
+      writes[i].column == @assignments[i].column
+        and meaning(@assignments[i].formula, record) == writes[i].value
+    }
+}
+
+pub spec fn Plan.stands_for(self, record: Record) -> Bool {
+  every cell in @seen { record.values.get(cell.column) == cell.value }
+}
+
+// Whether `after` is `before` with these writes, and with no other change.
+pub spec fn is_result_of(after: Record, before: Record, writes: [Write]) -> Bool {
+  after.values.size == before.values.size
+    and (every write in writes { after.values.get(write.column) == write.value })
+    and every column in 0..before.values.size {
+      after.values[column] == before.values[column]
+        or any write in writes { write.column == column }
+    }
+}
+
+// A record is previewed as `earlier`, and has become `now` by the time that the edit is accepted.
+// It's set aside exactly when a field that the edit relied on is different.
+pub proof fn set_aside_exactly_when_needed(program: Program, earlier: Record, now: Record) {
+  claim if program.preview(earlier) returns some(:ready(plan))
+      and plan.settle(now) returns outcome {
+    (outcome is :set_aside(_)) == any column: Column {
+      program.relies_on(earlier, column) and now.values.get(column) != earlier.values.get(column)
+    }
+  }
+}
+
+// Whatever has changed in between, a row that's written gets no stale result: the filter still
+// selects it, and each formula gives the previewed value for the record just before the edit.
+pub proof fn nothing_stale_is_written(program: Program, earlier: Record, now: Record) {
+  claim if program.preview(earlier) returns some(:ready(plan))
+      and plan.settle(now) returns :written(after) {
+    program.gives(now, plan.writes) and is_result_of(after, now, plan.writes)
+  }
+}
+
+// Whatever anyone has changed in between is still there afterward.
+pub proof fn no_change_is_lost(program: Program, earlier: Record, now: Record) {
+  claim if program.preview(earlier) returns some(:ready(plan))
+      and plan.settle(now) returns :written(after) {
+    every column in 0..now.values.size {
+      now.values[column] == earlier.values.get(column) or after.values[column] == now.values[column]
+    }
+  }
 }

@@ -45,8 +45,31 @@ pub fn Record.cells(self, columns: [Column]) -> List<Cell> {
 }
 
 pub fn Record.with_cells(self, cells: [Cell]) -> Record {
+  claim result.values.size == @values.size
+  claim every column in 0..@values.size {
+    result.values[column] == @values[column] or any cell in cells { cell.column == column }
+  }
+
+  claim every i in 0..cells.size {
+    result.values.get(cells[i].column) == cells[i].value
+      or any later in i + 1..cells.size { cells[later].column == cells[i].column }
+  }
+
   var values = copy @values
-  for cell in cells { values[cell.column] = cell.value }
+  for done, cell in cells {
+    invariant values.size == @values.size
+    invariant every column in 0..@values.size {
+      values[column] == @values[column] or any i in 0..done { cells[i].column == column }
+    }
+
+    invariant every i in 0..done {
+      values.get(cells[i].column) == cells[i].value
+        or any later in i + 1..done { cells[later].column == cells[i].column }
+    }
+
+    values[cell.column] = cell.value
+  }
+
   Record { values }
 }
 

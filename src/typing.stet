@@ -62,17 +62,21 @@ fn apply(operation: Operation, arguments: [Typed]) -> Typed {
   }
 
   // Constants are worked out now, so that date('2027-02-30') is refused once, and not for each row.
-  constants = arguments.filter_map(each => if each.formula is :literal(value) { value } else { none })
+  constants =
+    arguments.filter_map(each => if each.formula is :literal(value) { value } else { none })
   if constants.size == arguments.size {
-    return literal(operation.apply(constants) catch problem { fail Mismatch { message: problem.message } })
+    return literal(operation.apply(constants) catch problem {
+      fail Mismatch { message: problem.message }
+    })
   }
 
   Typed { formula: :apply(operation, arguments.map(each => each.formula)), kind: signature.gives }
 }
 
 fn accepts(operation: Operation, takes: [Kind], given: [Kind?]) -> Bool {
-  takes.size == given.size
-    and every at, kind in given { kind == takes[at] or (kind is none and operation.takes_blanks()) }
+  takes.size == given.size and every at, kind in given {
+    kind == takes[at] or (kind is none and operation.takes_blanks())
+  }
 }
 
 pub fn kind_name(kind: Kind?) -> Text { kind?.name else "blank" }
