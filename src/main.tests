@@ -129,6 +129,72 @@ test "a batch with one bad value adds nothing, and says where it is" with scenar
   })
 }
 
+fn submit(
+  client: TestClient,
+  filter: Str,
+  set: [(Text, Text)],
+  table_name: Str = "tickets",
+) -> Reply {
+  body = json.object().put("table", table_name).put("filter", filter).put("set", Map.of_pairs(set))
+  client.post("/edits", body.finish())
+}
+
+// Previews the spec's example, and returns the edit's id. Desk fails, since it has no priority.
+fn push_back(client: TestClient, table_name: Str = "tickets") -> Text {
+  submit(client, "status = 'open'", [("due", "due + priority")], table_name).text_at("id")
+}
+
+test "a preview shows each result and what it read, and writes nothing" with scenarios {
+  with_team((ann, mia) => {
+    ids = add_tickets(mia)
+    records = ann.get("/tables/tickets/records").body
+    id = push_back(ann)
+    expect ann.get("/tables/tickets/records").body == records
+
+    shown = mia.get("/edits/{id}")
+    expect shown.int_at("rows.ready") == 2 and shown.int_at("rows.failed") == 1
+    expect shown.text_at("submitted.by") == "ann" and shown.text_at("set.due") == "due + priority"
+    expect mia.get("/edits").json_at("items.0") == shown.body
+
+    rows = mia.get("/edits/{id}/rows")
+    expect rows.int_at("items.size") == 3 and rows.text_at("items.1.record") == ids[1]
+    expect rows.json_at("items.1.seen") == `{"status":"open","due":"2027-03-30","priority":3}`
+    expect rows.json_at("items.1.filter_reads") == `["status"]`
+    expect rows.json_at("items.1.set")
+      == `{"due":{"value":"2027-04-02","reads":["due","priority"]}}`
+
+    failed = mia.get("/edits/{id}/rows?status=failed")
+    expect failed.int_at("items.size") == 1 and failed.text_at("items.0.record") == ids[3]
+    expect failed.text_at("items.0.problem.formula") == "set.due"
+    expect failed.text_at("items.0.problem.code") == "blank_value"
+  })
+}
+
+test "an edit with a mistake in it is refused, and says where" with scenarios {
+  with_team((ann, mia) => {
+    _ = add_tickets(mia)
+    for (reply, message) in [
+      (
+        submit(ann, "priority", [("due", "due")]),
+        "filter: it gives number, where boolean is needed, at line 1, column 1",
+      ),
+      (
+        submit(ann, "true", [("due", "due + prio")]),
+        "set.due: there's no field called prio, at line 1, column 7",
+      ),
+      (submit(ann, "true", [("owner", "'me'")]), "set.owner: isn't a field"),
+      (submit(ann, "true", []), "set: must set at least one field"),
+      (submit(ann, "true", [("due", "due")], "orders"), "table: isn't a table"),
+    ] {
+      expect reply.status() == 400 and reply.text_at("message") == message
+    }
+
+    twice = `{"table":"tickets","filter":"true","set":{"due":"due","due":"blank"}}`
+    expect ann.post("/edits", twice).status() == 400
+    expect ann.get("/edits").int_at("items.size") == 0
+  })
+}
+
 // Gives the next two tests a person in each role, and a request that works for each route.
 fn set_up_team(name: Str) -> Customer {
   root = log_in_admin()
@@ -138,6 +204,7 @@ fn set_up_team(name: Str) -> Customer {
   ids = add_tickets(manager, name)
   expect analyst.patch("/tables/{name}/records/{ids[0]}", `{"values":{"priority":2}}`).status()
     == 200
+  _ = push_back(analyst, name)
   Customer {
     people: [root, manager, analyst],
     refused: [

@@ -1,17 +1,36 @@
 // These tests break each rule in `State.rules` on purpose. The routes never do, so nothing else
 // would notice if a rule were weakened or removed.
-import ./schema { Field }
+import ./mass_edit { Recipe, Stamp }
+import ./plan { Plan, Write }
+import ./schema { Cell, Field }
 import ./value { Number }
 
 const counters = Schema { fields: [Field { name: "n", kind: :number }] }
 
 fn counter(n: Number) -> Record { Record { values: [:number(n)] } }
 
-// One table, with the records a and b.
+const stamp = Stamp { member_id: "someone", name: "Someone", at: Moment.epoch() }
+
+const doubling = MassEdit {
+  recipe: Recipe { table_name: "t", filter: "true", assignments: [("n", "n * 2")] },
+  submitted: stamp,
+  ready: 1,
+  failed: 0,
+}
+
+// The preview of a record that goes from 1 to `n`.
+fn one_to(n: Number) -> Preview {
+  writes: List<Write> = [Write { column: 0, value: :number(n), reads: [0] }]
+  :ready(Plan { filter_reads: [], writes, seen: [Cell { column: 0, value: :number(1) }] })
+}
+
+// One table with the records a and b, and the edit e, which selected only a.
 fn example() -> State {
   var state = State {}
   state.tables.insert("t", counters)
   for id in ["a", "b"] { state.records.insert(("t", id), counter(1)) }
+  state.edits.insert("e", doubling)
+  state.previews.insert(("e", "a"), one_to(2))
   state
 }
 
@@ -42,4 +61,11 @@ test "a record has to fit its table" {
   )
   expect refusal(:analyst, example(), state => state.records.put(("t", "a"), misfit)) == rule
   expect refusal(:analyst, example(), state => state.records.put(("u", "a"), counter(1))) == rule
+}
+
+test "a preview's rows can't be changed, added to or removed" {
+  rule = "a preview never changes"
+  key = each(("e", "a"), ("e", "b"), ("other", "a"))
+  expect refusal(:admin, example(), state => state.previews.put(key, one_to(3))) == rule
+  expect refusal(:admin, example(), state => state.previews.remove(("e", "a"))) == rule
 }

@@ -1,0 +1,79 @@
+// The routes for mass edits.
+import json { Json }
+import time
+import server/http { Created, Reply, Request, Response }
+import server/saved_state { Tx }
+import server/verbs { Verbs }
+import ./access { Analyst }
+import ./edit_views { EditView, RowStatus }
+import ./mass_edit { MassEdit, Recipe, Stamp }
+import ./paging { PageSize, Wanted }
+import ./selection { Selection }
+import ./state { State, database }
+
+pub fn add_routes(edit router: http.Router<Text>) {
+  router.read("GET /edits", list)
+  router.read("GET /edits/:id", show)
+  router.read("GET /edits/:id/rows", list_rows)
+  router.with(http.Options { max_body: 1 << 20, cpu: 2s }, group => {
+    group.write("POST /edits", submit)
+  })
+}
+
+type Source = Text where it.size <= 4_000, "must have at most 4,000 bytes"
+type Assignments = Map<Text, Source> where not it.is_empty(), "must set at least one field"
+
+data NewEdit { table_name: Text, filter: Source, set: Assignments }
+NewEdit is Json { table_name as "table" }
+
+// The preview is worked out on a snapshot, so other writers don't wait for it. A record that
+// changes before it's saved is noticed like any later change, since each row has the values it saw.
+fn submit(analyst: Analyst, request: Request, new: NewEdit) -> Response {
+  assignments = new.set.map((name, source) => (Text(name), Text(source)))
+  recipe = Recipe { table_name: new.table_name, filter: new.filter, assignments }
+  today = time.date(Clock.now())
+  selected = database.read(request, state => selection.of_table(state, recipe, today))
+  database.write(request, analyst.caller, (state, tx) => {
+    id = save_preview(edit state, edit tx, recipe, selected)
+    Created(edit_views.of_edit(id, state.mass_edit(id))).respond()
+  })
+}
+
+// Returns the new edit's id.
+fn save_preview(edit state: State, edit tx: Tx, recipe: Recipe, selected: Selection) -> Text {
+  id = tx.new_id()
+  for (record_id, preview) in selected.rows { state.previews.insert((id, record_id), preview) }
+  ready = selected.rows.count(row => row.1 is :ready(_))
+  failed = selected.rows.size - ready
+  state.edits.insert(id, MassEdit { recipe, submitted: stamp(tx), ready, failed })
+  id
+}
+
+fn stamp(tx: Tx) -> Stamp {
+  member = tx.members.get(tx.user_id) else panic("the caller is a member")
+  Stamp { member_id: tx.user_id, name: member.name, at: tx.now }
+}
+
+// The newest come first.
+fn list(_: Analyst, request: Request, wanted: Wanted) -> Response {
+  paging.respond(database.read(request, state => {
+    state.edits.all()
+      .reversed()
+      .page(wanted.from, wanted.limit, (id, found) => edit_views.of_edit(id, found))
+  }))
+}
+
+fn show(_: Analyst, id: Str) -> EditView { edit_views.of_edit(id, database.state().mass_edit(id)) }
+
+data WantedRows is http.Query { status: RowStatus? = none, from: Text = "", limit: PageSize = 100 }
+
+fn list_rows(_: Analyst, request: Request, id: Str, wanted: WantedRows) -> Response {
+  paging.respond(database.read(request, state => {
+    schema = state.schema(state.mass_edit(id).recipe.table_name)
+    state.previews.all().under(id).page(wanted.from, wanted.limit, ((_, record_id), preview) => {
+      status = edit_views.row_status(preview)
+      if wanted.status is some(only) and only != status { return none }
+      edit_views.of_row(schema, record_id, status, preview)
+    })
+  }))
+}

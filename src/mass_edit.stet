@@ -1,0 +1,10 @@
+// A mass edit as it's stored. Its rows are kept beside it, in the State's `previews`.
+
+// What the analyst submitted. Each assignment is a field's name and a formula.
+pub data Recipe { table_name: Text, filter: Text, assignments: List<(Text, Text)> }
+
+// Who did something, and when.
+pub data Stamp { member_id: Text, name: Text, at: Moment }
+
+// `ready` and `failed` count the preview's rows.
+pub data MassEdit { recipe: Recipe, submitted: Stamp, ready: Size, failed: Size }

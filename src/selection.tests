@@ -1,0 +1,30 @@
+import ./schema { Field, Schema }
+
+// Three notes of 1,000 bytes, and a short one.
+fn notes() -> State {
+  var state = State {}
+  state.tables.insert("notes", Schema { fields: [Field { name: "body", kind: :text }] })
+  for index, size in [1_000, 1_000, 1_000, 1] {
+    state.records.insert(("notes", "{index}"), Record { values: [:text("a".repeat(size))] })
+  }
+
+  state
+}
+
+fn select(limits: Limits) -> Selection {
+  recipe = Recipe {
+    table_name: "notes",
+    filter: "body != 'a'",
+    assignments: [("body", "upper(body)")],
+  }
+
+  of_table(notes(), recipe, Date { year: 2027, month: 3, day: 1 }, limits)
+}
+
+test "a selection that's too large is refused, and never cut short" {
+  expect select(Limits { rows: 3, bytes: 11_000 }).rows.map(row => row.0) == ["0", "1", "2"]
+  expect select(each(Limits { rows: 2 }, Limits { bytes: 9_000 })) fails error.Error {
+    status: 422,
+    ..,
+  }
+}
