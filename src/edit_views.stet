@@ -1,43 +1,63 @@
 // How an edit and its rows are shown to clients.
 import json { Json }
-import ./mass_edit { MassEdit, Stamp }
-import ./plan { Failure, Plan, Preview }
+import ./mass_edit { MassEdit, Stamp, Status }
+import ./plan { Conflict, Failure, Plan, Preview }
 import ./schema { Cell, Column, Schema }
+import ./state { State }
 
 data StampView is Json { by: Text, at: Moment }
 
 fn stamp_view(stamp: Stamp) -> StampView { StampView { by: stamp.name, at: stamp.at } }
 
-data Counts is Json { ready: Int, failed: Int }
+// The number of rows with each status.
+data Counts is Json { ready: Int = 0, failed: Int, written: Int = 0, set_aside: Int = 0 }
+
+type EditStatus = pending | accepted
 
 pub data EditView {
   id: Text,
+  status: EditStatus,
   table_name: Text,
   filter: Text,
   set: Map<Text, Text>,
   rows: Counts,
   submitted: StampView,
+  decided: StampView?,
 }
 
 pub EditView is Json { table_name as "table" }
 
-pub fn of_edit(id: Str, mass_edit: MassEdit) -> EditView {
+pub fn of_edit(state: State, id: Str) -> EditView {
+  mass_edit = state.mass_edit(id)
+  MassEdit { ready, failed, .. } = mass_edit
+  (status, decided, rows): (EditStatus, StampView?, Counts) = match mass_edit.status {
+    :pending => (:pending, none, Counts { ready, failed })
+    :accepted(by) => {
+      set_aside = state.conflicts.count_under(id)
+      (:accepted, stamp_view(by), Counts { failed, written: ready - set_aside, set_aside })
+    }
+  }
+
   EditView {
     id,
+    status,
     table_name: mass_edit.recipe.table_name,
     filter: mass_edit.recipe.filter,
     set: Map.of_pairs(mass_edit.recipe.assignments),
-    rows: Counts { ready: mass_edit.ready, failed: mass_edit.failed },
+    rows,
     submitted: stamp_view(mass_edit.submitted),
+    decided,
   }
 }
 
-pub type RowStatus = ready | failed
+pub type RowStatus = ready | failed | written | set_aside
 
-pub fn row_status(preview: Preview) -> RowStatus {
-  match preview {
-    :ready(_) => :ready
-    :failed(_) => :failed
+pub fn row_status(status: Status, preview: Preview, conflict: Conflict?) -> RowStatus {
+  if preview is :failed(_) { return :failed }
+
+  match status {
+    :pending => :ready
+    :accepted(_) => if conflict is none { :written } else { :set_aside }
   }
 }
 
@@ -46,6 +66,9 @@ data WriteView is Json { value: json.Tree, reads: List<Text> }
 // `formula` is "filter", or "set." and a field's name.
 data ProblemView is Json { formula: Text, code: Text, message: Text }
 
+type Reason = deleted | changed
+data ConflictView is Json { reason: Reason, fields: List<Text>? = none }
+
 pub data RowView is Json {
   record: Text,
   status: RowStatus,
@@ -53,9 +76,16 @@ pub data RowView is Json {
   filter_reads: List<Text>? = none,
   set: Map<Text, WriteView>? = none,
   problem: ProblemView? = none,
+  conflict: ConflictView? = none,
 }
 
-pub fn of_row(schema: Schema, record: Str, status: RowStatus, preview: Preview) -> RowView {
+pub fn of_row(
+  schema: Schema,
+  record: Str,
+  status: RowStatus,
+  preview: Preview,
+  conflict: Conflict?,
+) -> RowView {
   match preview {
     :ready(plan) => RowView {
       record,
@@ -63,6 +93,7 @@ pub fn of_row(schema: Schema, record: Str, status: RowStatus, preview: Preview) 
       seen: cells_view(schema, plan.seen),
       filter_reads: names(schema, plan.filter_reads),
       set: writes_view(schema, plan),
+      conflict: conflict.map(found => conflict_view(schema, found)),
     }
     :failed(failure) => RowView {
       record,
@@ -83,6 +114,13 @@ fn writes_view(schema: Schema, plan: Plan) -> Map<Text, WriteView> {
 fn problem_view(schema: Schema, failure: Failure) -> ProblemView {
   formula = failure.column.map(column => "set.{schema.fields[column].name}") else "filter"
   ProblemView { formula, code: failure.problem.name, message: failure.problem.message }
+}
+
+fn conflict_view(schema: Schema, conflict: Conflict) -> ConflictView {
+  match conflict {
+    :deleted => ConflictView { reason: :deleted }
+    :changed(columns) => ConflictView { reason: :changed, fields: names(schema, columns) }
+  }
 }
 
 fn cells_view(schema: Schema, cells: [Cell]) -> Map<Text, json.Tree> {

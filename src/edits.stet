@@ -4,7 +4,8 @@ import time
 import server/http { Created, Reply, Request, Response }
 import server/saved_state { Tx }
 import server/verbs { Verbs }
-import ./access { Analyst }
+import ./access { Analyst, Manager }
+import ./decisions
 import ./edit_views { EditView, RowStatus }
 import ./mass_edit { MassEdit, Recipe, Stamp }
 import ./paging { PageSize, Wanted }
@@ -17,6 +18,7 @@ pub fn add_routes(edit router: http.Router<Text>) {
   router.read("GET /edits/:id/rows", list_rows)
   router.with(http.Options { max_body: 1 << 20, cpu: 2s }, group => {
     group.write("POST /edits", submit)
+    group.write("POST /edits/:id/accept", accept)
   })
 }
 
@@ -35,7 +37,7 @@ fn submit(analyst: Analyst, request: Request, new: NewEdit) -> Response {
   selected = database.read(request, state => selection.of_table(state, recipe, today))
   database.write(request, analyst.caller, (state, tx) => {
     id = save_preview(edit state, edit tx, recipe, selected)
-    Created(edit_views.of_edit(id, state.mass_edit(id))).respond()
+    Created(edit_views.of_edit(state, id)).respond()
   })
 }
 
@@ -49,6 +51,13 @@ fn save_preview(edit state: State, edit tx: Tx, recipe: Recipe, selected: Select
   id
 }
 
+fn accept(manager: Manager, request: Request, id: Str) -> Response {
+  database.write(request, manager.caller, (state, tx) => {
+    decisions.accept(edit state, id, stamp(tx))
+    http.json_of(200, edit_views.of_edit(state, id))
+  })
+}
+
 fn stamp(tx: Tx) -> Stamp {
   member = tx.members.get(tx.user_id) else panic("the caller is a member")
   Stamp { member_id: tx.user_id, name: member.name, at: tx.now }
@@ -59,21 +68,23 @@ fn list(_: Analyst, request: Request, wanted: Wanted) -> Response {
   paging.respond(database.read(request, state => {
     state.edits.all()
       .reversed()
-      .page(wanted.from, wanted.limit, (id, found) => edit_views.of_edit(id, found))
+      .page(wanted.from, wanted.limit, (id, _) => edit_views.of_edit(state, id))
   }))
 }
 
-fn show(_: Analyst, id: Str) -> EditView { edit_views.of_edit(id, database.state().mass_edit(id)) }
+fn show(_: Analyst, id: Str) -> EditView { edit_views.of_edit(database.state(), id) }
 
 data WantedRows is http.Query { status: RowStatus? = none, from: Text = "", limit: PageSize = 100 }
 
 fn list_rows(_: Analyst, request: Request, id: Str, wanted: WantedRows) -> Response {
   paging.respond(database.read(request, state => {
-    schema = state.schema(state.mass_edit(id).recipe.table_name)
+    found = state.mass_edit(id)
+    schema = state.schema(found.recipe.table_name)
     state.previews.all().under(id).page(wanted.from, wanted.limit, ((_, record_id), preview) => {
-      status = edit_views.row_status(preview)
+      conflict = state.conflicts.get((id, record_id))
+      status = edit_views.row_status(found.status, preview, conflict)
       if wanted.status is some(only) and only != status { return none }
-      edit_views.of_row(schema, record_id, status, preview)
+      edit_views.of_row(schema, record_id, status, preview, conflict)
     })
   }))
 }

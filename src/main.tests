@@ -2,7 +2,7 @@
 import json
 import server/access_test { Customer }
 import server/request_search
-import server/scenarios { Reply, TestClient, anonymous, as_user, kill, start }
+import server/scenarios { Reply, TestClient, anonymous, as_user, day, kill, start, wait }
 
 fn with_server(scenario: fn()) {
   scenarios.run(main, settings: ["ADMIN_NAME=root", "ADMIN_PASSWORD=a long password"], scenario)
@@ -195,6 +195,73 @@ test "an edit with a mistake in it is refused, and says where" with scenarios {
   })
 }
 
+fn accept(client: TestClient, id: Str) -> Reply { client.post("/edits/{id}/accept", "") }
+
+fn due_dates(client: TestClient) -> List<Text> {
+  records = client.get("/tables/tickets/records")
+  List.filled_by(records.int_at("items.size"), at => records.text_at("items.{at}.values.due"))
+}
+
+const pushed_back_once: List<Text> = ["2027-03-11", "2027-04-02", "2027-03-01", "2027-04-01"]
+
+test "a manager accepts an edit once, and its ready rows are written" with scenarios {
+  with_team((ann, mia) => {
+    _ = add_tickets(mia)
+    id = push_back(ann)
+    expect accept(ann, id).status() == 403
+
+    accepted = accept(mia, id)
+    expect accepted.text_at("status") == "accepted" and accepted.text_at("decided.by") == "mia"
+    expect accepted.json_at("rows") == `{"ready":0,"failed":1,"written":2,"set_aside":0}`
+    expect accept(mia, id).text_at("error") == "already_decided"
+    expect due_dates(ann) == pushed_back_once
+  })
+}
+
+test "a row whose input changed is set aside, and one with another change is written"
+    with scenarios {
+  with_team((ann, mia) => {
+    ids = add_tickets(mia)
+    id = push_back(ann)
+    _ = change(mia, ids[0], `{"title":"Scanner"}`)
+    _ = change(mia, ids[1], `{"priority":5,"title":"Tablet"}`)
+    expect accept(mia, id).json_at("rows") == `{"ready":0,"failed":1,"written":1,"set_aside":1}`
+    expect ticket(ann, ids[0])
+      == `{"title":"Scanner","status":"open","priority":1,"due":"2027-03-11"}`
+    expect ticket(ann, ids[1])
+      == `{"title":"Tablet","status":"open","priority":5,"due":"2027-03-30"}`
+
+    aside = ann.get("/edits/{id}/rows?status=set_aside")
+    expect aside.int_at("items.size") == 1 and aside.text_at("items.0.record") == ids[1]
+    expect aside.json_at("items.0.conflict") == `{"reason":"changed","fields":["priority"]}`
+  })
+}
+
+test "a deleted record stays deleted, and a value that was changed back counts as unchanged"
+    with scenarios {
+  with_team((ann, mia) => {
+    ids = add_tickets(mia)
+    id = push_back(ann)
+    _ = mia.delete("/tables/tickets/records/{ids[0]}")
+    for priority in [`{"priority":9}`, `{"priority":3.0}`] { _ = change(mia, ids[1], priority) }
+    _ = accept(mia, id)
+    expect due_dates(ann) == pushed_back_once[1..]
+    expect ann.get("/edits/{id}/rows").json_at("items.0.conflict") == `{"reason":"deleted"}`
+  })
+}
+
+test "neither the selection nor today() moves after the preview" with scenarios {
+  with_team((ann, mia) => {
+    ids = add_tickets(mia)
+    id = submit(ann, "status = 'closed'", [("due", "today() + 7")]).text_at("id")
+    _ = change(mia, ids[0], `{"status":"closed"}`)
+    _ = mia.post("/tables/tickets/records", `{"records":[{"status":"closed","due":"2027-01-01"}]}`)
+    wait(2 * day)
+    expect accept(mia, id).int_at("rows.written") == 1
+    expect due_dates(ann) == ["2027-03-10", "2027-03-30", "2027-03-08", "2027-04-01", "2027-01-01"]
+  })
+}
+
 // Gives the next two tests a person in each role, and a request that works for each route.
 fn set_up_team(name: Str) -> Customer {
   root = log_in_admin()
@@ -204,12 +271,14 @@ fn set_up_team(name: Str) -> Customer {
   ids = add_tickets(manager, name)
   expect analyst.patch("/tables/{name}/records/{ids[0]}", `{"values":{"priority":2}}`).status()
     == 200
+  expect accept(manager, push_back(analyst, name)).status() == 200
   _ = push_back(analyst, name)
   Customer {
     people: [root, manager, analyst],
     refused: [
       (guest, "/* except /join /login /logout /healthz"),
       (analyst, "POST /tables"),
+      (analyst, "POST /edits/:id/accept"),
       (analyst, "/members/*"),
       (manager, "/members/*"),
     ],

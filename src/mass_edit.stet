@@ -1,4 +1,5 @@
-// A mass edit as it's stored. Its rows are kept beside it, in the State's `previews`.
+// A mass edit as it's stored. Its rows are kept beside it, in the State's `previews` and
+// `conflicts`.
 
 // What the analyst submitted. Each assignment is a field's name and a formula.
 pub data Recipe { table_name: Text, filter: Text, assignments: List<(Text, Text)> }
@@ -6,5 +7,13 @@ pub data Recipe { table_name: Text, filter: Text, assignments: List<(Text, Text)
 // Who did something, and when.
 pub data Stamp { member_id: Text, name: Text, at: Moment }
 
+pub type Status = pending | accepted(Stamp)
+
 // `ready` and `failed` count the preview's rows.
-pub data MassEdit { recipe: Recipe, submitted: Stamp, ready: Size, failed: Size }
+pub data MassEdit {
+  recipe: Recipe,
+  submitted: Stamp,
+  ready: Size,
+  failed: Size,
+  status: Status = :pending,
+}

@@ -4,7 +4,7 @@ import server/saved_state { Tx }
 import server/store
 import ./access { Role }
 import ./mass_edit { MassEdit }
-import ./plan { Preview }
+import ./plan { Conflict, Preview }
 import ./schema { Record, Schema }
 
 pub type State {
@@ -12,6 +12,9 @@ pub type State {
   pub records: store.Table<(Text, Text), Record> = store.Table(),    // by table and id
   pub edits: store.Table<Text, MassEdit> = store.Table(),            // by id
   pub previews: store.Table<(Text, Text), Preview> = store.Table(),  // by edit and record
+
+  // The rows that were set aside, by edit and record. An accepted edit wrote its other ready rows.
+  pub conflicts: store.Table<(Text, Text), Conflict> = store.Table(),
 }
 
 pub State is store.Tables
@@ -31,7 +34,7 @@ pub State is saved_state.Stored {
 
   fn rules(before: State, after: State, edit tx: Tx) {
     // A new table won't compile until it's listed here.
-    State { tables, records, edits, previews } = after
+    State { tables, records, edits, previews, conflicts: _ } = after
 
     // Records and previews refer to fields by position, and formulas were checked against them.
     tx.guard_rule("a table's fields never change", tables.all_old_rows(before.tables, _ => false))
@@ -56,5 +59,49 @@ pub State is saved_state.Stored {
     })
 
     tx.guard_rule("a preview never changes", is_frozen)
+
+    moves_forward = edits.all_changes(before.edits, (_, old_edit, new_edit) => {
+      match (old_edit, new_edit) {
+        (none, some(new)) => new.status is :pending
+        (some(was), some(new)) => was.status is :pending
+          and new == MassEdit { ..was, status: new.status }
+        (_, none) => false
+      }
+    })
+
+    tx.guard_rule("an edit is decided once, as it was submitted", moves_forward)
+
+    accepted_by_manager = edits.all_changes(before.edits, (_, old_edit, new_edit) => {
+      is_manager or not is_acceptance(old_edit, new_edit)
+    })
+
+    tx.guard_rule("only a manager accepts an edit", accepted_by_manager)
+
+    as_previewed = edits.all_changes(before.edits, (id, old_edit, new_edit) => {
+      not is_acceptance(old_edit, new_edit) or writes_only_previewed_values(before, after, id)
+    })
+
+    tx.guard_rule("accepting writes only what the preview showed", as_previewed)
   }
+}
+
+fn is_acceptance(old_edit: MassEdit?, new_edit: MassEdit?) -> Bool {
+  old_edit?.status is some(:pending) and new_edit?.status is some(:accepted(_))
+}
+
+// This doesn't call `Plan.settle`, so that a mistake there can't be repeated here.
+fn writes_only_previewed_values(before: State, after: State, id: Str) -> Bool {
+  accepted = before.edits.get(id) else return false
+  after.records.all_changes(before.records, ((table_name, record_id), old_record, new_record) => {
+    (some(was), some(new)) = (old_record, new_record) else return false
+    some(:ready(plan)) = before.previews.get((id, record_id)) else return false
+    table_name == accepted.recipe.table_name
+      and plan.seen.all(cell => was.values.get(cell.column) == cell.value)
+      and every column, value in new.values {
+        match plan.writes.first_where(write => write.column == column) {
+          some(write) => value == write.value
+          none => value == was.values.get(column)
+        }
+      }
+  })
 }

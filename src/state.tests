@@ -69,3 +69,41 @@ test "a preview's rows can't be changed, added to or removed" {
   expect refusal(:admin, example(), state => state.previews.put(key, one_to(3))) == rule
   expect refusal(:admin, example(), state => state.previews.remove(("e", "a"))) == rule
 }
+
+fn mark_accepted(edit state: State) {
+  state.edits.put("e", MassEdit { ..doubling, status: :accepted(stamp) })
+}
+
+// The rule that stops a change which accepts the edit, and puts `n` in that record.
+fn refusal_to_accept(role: Role, before: State, id: Str, n: Number) -> Text {
+  refusal(role, before, state => {
+    mark_accepted(edit state)
+    state.records.put(("t", id), counter(n))
+  })
+}
+
+test "only a manager accepts an edit" {
+  expect refusal_to_accept(:manager, example(), "a", 2) == ""
+  expect refusal_to_accept(:analyst, example(), "a", 2) == "only a manager accepts an edit"
+}
+
+test "accepting can't write another value or record, or over someone's change" {
+  rule = "accepting writes only what the preview showed"
+  expect refusal_to_accept(:manager, example(), "a", 3) == rule
+  expect refusal_to_accept(:manager, example(), "b", 2) == rule
+
+  var changed = example()
+  changed.records.put(("t", "a"), counter(7))
+  expect refusal_to_accept(:manager, changed, "a", 2) == rule
+}
+
+test "an edit can't be rewritten, reopened or made as already accepted" {
+  rule = "an edit is decided once, as it was submitted"
+  rewritten = MassEdit { ..doubling, recipe: Recipe { ..doubling.recipe, filter: "false" } }
+  expect refusal(:admin, example(), state => state.edits.put("e", rewritten)) == rule
+  expect refusal(:admin, State {}, state => mark_accepted(edit state)) == rule
+
+  var accepted = example()
+  mark_accepted(edit accepted)
+  expect refusal(:admin, accepted, state => state.edits.put("e", doubling)) == rule
+}
