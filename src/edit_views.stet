@@ -23,6 +23,8 @@ pub data EditView {
   rows: Counts,
   submitted: StampView,
   decided: StampView?,
+  refresh_of: Text?,
+  refreshed_as: Text?,
 }
 
 pub EditView is Json { table_name as "table" }
@@ -47,6 +49,8 @@ pub fn of_edit(state: State, id: Str) -> EditView {
     rows,
     submitted: stamp_view(mass_edit.submitted),
     decided,
+    refresh_of: mass_edit.refresh_of,
+    refreshed_as: mass_edit.refreshed_as,
   }
 }
 

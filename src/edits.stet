@@ -1,4 +1,5 @@
 // The routes for mass edits.
+import error
 import json { Json }
 import time
 import server/http { Created, Reply, Request, Response }
@@ -19,6 +20,7 @@ pub fn add_routes(edit router: http.Router<Text>) {
   router.with(http.Options { max_body: 1 << 20, cpu: 2s }, group => {
     group.write("POST /edits", submit)
     group.write("POST /edits/:id/accept", accept)
+    group.write("POST /edits/:id/refresh", refresh)
   })
 }
 
@@ -41,13 +43,36 @@ fn submit(analyst: Analyst, request: Request, new: NewEdit) -> Response {
   })
 }
 
+// An edit is refreshed only once. With two fresh previews of a row, the second would be set aside
+// by the first, and refreshing that would apply the formula to the row twice.
+fn refresh(analyst: Analyst, request: Request, id: Str) -> Response {
+  today = time.date(Clock.now())
+  selected = database.read(request, state => selection.of_set_aside(state, id, today))
+  database.write(request, analyst.caller, (state, tx) => {
+    earlier = state.mass_edit(id)
+    if earlier.refreshed_as is not none {
+      fail error.conflict("its rows already have a fresh preview", code: "already_refreshed")
+    }
+
+    fresh_id = save_preview(edit state, edit tx, earlier.recipe, selected, refresh_of: id)
+    state.edits.put(id, MassEdit { ..earlier, refreshed_as: fresh_id })
+    Created(edit_views.of_edit(state, fresh_id)).respond()
+  })
+}
+
 // Returns the new edit's id.
-fn save_preview(edit state: State, edit tx: Tx, recipe: Recipe, selected: Selection) -> Text {
+fn save_preview(
+  edit state: State,
+  edit tx: Tx,
+  recipe: Recipe,
+  selected: Selection,
+  refresh_of: Text? = none,
+) -> Text {
   id = tx.new_id()
   for (record_id, preview) in selected.rows { state.previews.insert((id, record_id), preview) }
   ready = selected.rows.count(row => row.1 is :ready(_))
   failed = selected.rows.size - ready
-  state.edits.insert(id, MassEdit { recipe, submitted: stamp(tx), ready, failed })
+  state.edits.insert(id, MassEdit { recipe, submitted: stamp(tx), ready, failed, refresh_of })
   id
 }
 

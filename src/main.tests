@@ -262,6 +262,42 @@ test "neither the selection nor today() moves after the preview" with scenarios 
   })
 }
 
+fn refresh(client: TestClient, id: Str) -> Reply { client.post("/edits/{id}/refresh", "") }
+
+test "set-aside rows get one fresh preview, which has to be accepted too" with scenarios {
+  with_team((ann, mia) => {
+    ids = add_tickets(mia)
+    id = push_back(ann)
+    expect refresh(ann, id).text_at("error") == "nothing_set_aside"
+    _ = change(mia, ids[1], `{"priority":5}`)
+    _ = accept(mia, id)
+
+    // Badge now matches the filter, but it was never part of the selection.
+    _ = change(mia, ids[2], `{"status":"open"}`)
+    fresh = refresh(ann, id)
+    expect fresh.status() == 201 and fresh.text_at("refresh_of") == id
+    expect fresh.json_at("rows") == `{"ready":1,"failed":0,"written":0,"set_aside":0}`
+    expect ann.get("/edits/{id}").text_at("refreshed_as") == fresh.text_at("id")
+    expect refresh(ann, id).text_at("error") == "already_refreshed"
+    expect due_dates(ann)[1] == "2027-03-30"
+
+    _ = accept(mia, fresh.text_at("id"))
+    expect due_dates(ann) == ["2027-03-11", "2027-04-04", "2027-03-01", "2027-04-01"]
+    expect refresh(ann, fresh.text_at("id")).text_at("error") == "nothing_set_aside"
+  })
+}
+
+test "a fresh preview leaves out a row that's gone or no longer matches" with scenarios {
+  with_team((ann, mia) => {
+    ids = add_tickets(mia)
+    id = push_back(ann)
+    _ = mia.delete("/tables/tickets/records/{ids[0]}")
+    _ = change(mia, ids[1], `{"status":"closed"}`)
+    expect accept(mia, id).int_at("rows.set_aside") == 2
+    expect ann.get("/edits/{refresh(ann, id).text_at("id")}/rows").int_at("items.size") == 0
+  })
+}
+
 // Gives the next two tests a person in each role, and a request that works for each route.
 fn set_up_team(name: Str) -> Customer {
   root = log_in_admin()
@@ -269,10 +305,12 @@ fn set_up_team(name: Str) -> Customer {
   analyst = add_person(root, "{name}-analyst", :analyst).client
   guest = add_person(root, "{name}-guest", :guest).client
   ids = add_tickets(manager, name)
-  expect analyst.patch("/tables/{name}/records/{ids[0]}", `{"values":{"priority":2}}`).status()
-    == 200
-  expect accept(manager, push_back(analyst, name)).status() == 200
-  _ = push_back(analyst, name)
+  edits = List.filled_by(3, _ => push_back(analyst, name))
+  changes = `{"values":{"priority":2,"title":"Scanner"}}`
+  expect analyst.patch("/tables/{name}/records/{ids[0]}", changes).status() == 200
+  for id in edits[..2] { expect accept(manager, id).status() == 200 }
+  expect refresh(analyst, edits[0]).status() == 201
+  expect submit(analyst, "true", [("title", "status"), ("status", "title")], name).status() == 201
   Customer {
     people: [root, manager, analyst],
     refused: [

@@ -16,4 +16,6 @@ pub data MassEdit {
   ready: Size,
   failed: Size,
   status: Status = :pending,
+  refresh_of: Text? = none,    // the edit whose set-aside rows this one previews again
+  refreshed_as: Text? = none,  // the edit that previews this one's set-aside rows again
 }

@@ -35,6 +35,24 @@ pub fn of_table(
   selection
 }
 
+// Previews again the rows that an edit set aside. One that has been deleted, or that the filter no
+// longer selects, is left out.
+pub fn of_set_aside(state: State, id: Str, today: Date) -> Selection {
+  recipe = state.mass_edit(id).recipe
+  if state.conflicts.count_under(id) == 0 {
+    fail error.conflict("the edit has set no rows aside", code: "nothing_set_aside")
+  }
+
+  program = compile(state, recipe, today)
+  var selection = Selection { limits: Limits {} }
+  for (_, record_id) in state.conflicts.keys_in(:under(id)) {
+    record = state.records.get((recipe.table_name, record_id)) else continue
+    selection.consider(program, record_id, record)
+  }
+
+  selection
+}
+
 fn Selection.consider(edit self, program: Program, id: Str, record: Record) {
   preview = program.preview(record) else return
   @bytes += record.values.sum(value => value_bytes(value)) + preview_bytes(preview)

@@ -63,13 +63,12 @@ pub State is saved_state.Stored {
     moves_forward = edits.all_changes(before.edits, (_, old_edit, new_edit) => {
       match (old_edit, new_edit) {
         (none, some(new)) => new.status is :pending
-        (some(was), some(new)) => was.status is :pending
-          and new == MassEdit { ..was, status: new.status }
+        (some(was), some(new)) => is_next_step(was, new)
         (_, none) => false
       }
     })
 
-    tx.guard_rule("an edit is decided once, as it was submitted", moves_forward)
+    tx.guard_rule("an edit is decided once as it was submitted, and refreshed once", moves_forward)
 
     accepted_by_manager = edits.all_changes(before.edits, (_, old_edit, new_edit) => {
       is_manager or not is_acceptance(old_edit, new_edit)
@@ -82,6 +81,14 @@ pub State is saved_state.Stored {
     })
 
     tx.guard_rule("accepting writes only what the preview showed", as_previewed)
+  }
+}
+
+fn is_next_step(was: MassEdit, new: MassEdit) -> Bool {
+  match was.status {
+    :pending => new == MassEdit { ..was, status: new.status }
+    :accepted(_) => was.refreshed_as is none
+      and new == MassEdit { ..was, refreshed_as: new.refreshed_as }
   }
 }
 

@@ -97,8 +97,8 @@ test "accepting can't write another value or record, or over someone's change" {
   expect refusal_to_accept(:manager, changed, "a", 2) == rule
 }
 
-test "an edit can't be rewritten, reopened or made as already accepted" {
-  rule = "an edit is decided once, as it was submitted"
+test "an edit can't be rewritten, reopened, refreshed twice or made as already accepted" {
+  rule = "an edit is decided once as it was submitted, and refreshed once"
   rewritten = MassEdit { ..doubling, recipe: Recipe { ..doubling.recipe, filter: "false" } }
   expect refusal(:admin, example(), state => state.edits.put("e", rewritten)) == rule
   expect refusal(:admin, State {}, state => mark_accepted(edit state)) == rule
@@ -106,4 +106,9 @@ test "an edit can't be rewritten, reopened or made as already accepted" {
   var accepted = example()
   mark_accepted(edit accepted)
   expect refusal(:admin, accepted, state => state.edits.put("e", doubling)) == rule
+
+  refreshed = MassEdit { ..doubling, status: :accepted(stamp), refreshed_as: "f" }
+  expect refusal(:analyst, accepted, state => state.edits.put("e", refreshed)) == ""
+  accepted.edits.put("e", MassEdit { ..refreshed, refreshed_as: "g" })
+  expect refusal(:admin, accepted, state => state.edits.put("e", refreshed)) == rule
 }
