@@ -1,5 +1,6 @@
-// What happens to the stored data when an edit is decided.
+// What happens to the stored data when an edit is decided, or deleted.
 import error
+import ./access { Role }
 import ./mass_edit { MassEdit, Stamp }
 import ./state { State }
 
@@ -17,6 +18,26 @@ pub fn accept(edit state: State, id: Str, by: Stamp) {
   }
 
   state.edits.put(id, MassEdit { ..pending, status: :accepted(by) })
+}
+
+pub fn reject(edit state: State, id: Str, by: Stamp, role: Role) {
+  pending = pending_edit(state, id)
+  if not access.may_reject(role, by.member_id, pending.submitted.member_id) {
+    fail error.forbidden("only a manager can reject someone else's edit", code: "not_allowed")
+  }
+
+  state.edits.put(id, MassEdit { ..pending, status: :rejected(by) })
+}
+
+// Frees the space that a decided edit takes. What it wrote stays written.
+pub fn forget(edit state: State, id: Str) {
+  if state.mass_edit(id).status is :pending {
+    fail error.conflict("accept or reject the edit first", code: "still_pending")
+  }
+
+  _ = state.previews.remove_range(:under(id))
+  _ = state.conflicts.remove_range(:under(id))
+  state.edits.remove(id)
 }
 
 fn pending_edit(state: State, id: Str) -> MassEdit {

@@ -10,9 +10,15 @@ data StampView is Json { by: Text, at: Moment }
 fn stamp_view(stamp: Stamp) -> StampView { StampView { by: stamp.name, at: stamp.at } }
 
 // The number of rows with each status.
-data Counts is Json { ready: Int = 0, failed: Int, written: Int = 0, set_aside: Int = 0 }
+data Counts is Json {
+  ready: Int = 0,
+  failed: Int,
+  written: Int = 0,
+  set_aside: Int = 0,
+  discarded: Int = 0,
+}
 
-type EditStatus = pending | accepted
+type EditStatus = pending | accepted | rejected
 
 pub data EditView {
   id: Text,
@@ -34,6 +40,7 @@ pub fn of_edit(state: State, id: Str) -> EditView {
   MassEdit { ready, failed, .. } = mass_edit
   (status, decided, rows): (EditStatus, StampView?, Counts) = match mass_edit.status {
     :pending => (:pending, none, Counts { ready, failed })
+    :rejected(by) => (:rejected, stamp_view(by), Counts { failed, discarded: ready })
     :accepted(by) => {
       set_aside = state.conflicts.count_under(id)
       (:accepted, stamp_view(by), Counts { failed, written: ready - set_aside, set_aside })
@@ -54,13 +61,14 @@ pub fn of_edit(state: State, id: Str) -> EditView {
   }
 }
 
-pub type RowStatus = ready | failed | written | set_aside
+pub type RowStatus = ready | failed | written | set_aside | discarded
 
 pub fn row_status(status: Status, preview: Preview, conflict: Conflict?) -> RowStatus {
   if preview is :failed(_) { return :failed }
 
   match status {
     :pending => :ready
+    :rejected(_) => :discarded
     :accepted(_) => if conflict is none { :written } else { :set_aside }
   }
 }

@@ -5,7 +5,7 @@ import time
 import server/http { Created, Reply, Request, Response }
 import server/saved_state { Tx }
 import server/verbs { Verbs }
-import ./access { Analyst, Manager }
+import ./access { Analyst, Manager, Role }
 import ./decisions
 import ./edit_views { EditView, RowStatus }
 import ./mass_edit { MassEdit, Recipe, Stamp }
@@ -21,6 +21,8 @@ pub fn add_routes(edit router: http.Router<Text>) {
     group.write("POST /edits", submit)
     group.write("POST /edits/:id/accept", accept)
     group.write("POST /edits/:id/refresh", refresh)
+    group.write("POST /edits/:id/reject", reject)
+    group.write("DELETE /edits/:id", delete)
   })
 }
 
@@ -80,6 +82,20 @@ fn accept(manager: Manager, request: Request, id: Str) -> Response {
   database.write(request, manager.caller, (state, tx) => {
     decisions.accept(edit state, id, stamp(tx))
     http.json_of(200, edit_views.of_edit(state, id))
+  })
+}
+
+fn reject(analyst: Analyst, request: Request, id: Str) -> Response {
+  database.write(request, analyst.caller, (state, tx) => {
+    decisions.reject(edit state, id, stamp(tx), Role.of_rank(tx.role))
+    http.json_of(200, edit_views.of_edit(state, id))
+  })
+}
+
+fn delete(manager: Manager, request: Request, id: Str) -> Response {
+  database.write(request, manager.caller, (state, _) => {
+    decisions.forget(edit state, id)
+    http.empty(204)
   })
 }
 

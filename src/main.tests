@@ -212,7 +212,8 @@ test "a manager accepts an edit once, and its ready rows are written" with scena
 
     accepted = accept(mia, id)
     expect accepted.text_at("status") == "accepted" and accepted.text_at("decided.by") == "mia"
-    expect accepted.json_at("rows") == `{"ready":0,"failed":1,"written":2,"set_aside":0}`
+    expect accepted.json_at("rows")
+      == `{"ready":0,"failed":1,"written":2,"set_aside":0,"discarded":0}`
     expect accept(mia, id).text_at("error") == "already_decided"
     expect due_dates(ann) == pushed_back_once
   })
@@ -225,7 +226,8 @@ test "a row whose input changed is set aside, and one with another change is wri
     id = push_back(ann)
     _ = change(mia, ids[0], `{"title":"Scanner"}`)
     _ = change(mia, ids[1], `{"priority":5,"title":"Tablet"}`)
-    expect accept(mia, id).json_at("rows") == `{"ready":0,"failed":1,"written":1,"set_aside":1}`
+    expect accept(mia, id).json_at("rows")
+      == `{"ready":0,"failed":1,"written":1,"set_aside":1,"discarded":0}`
     expect ticket(ann, ids[0])
       == `{"title":"Scanner","status":"open","priority":1,"due":"2027-03-11"}`
     expect ticket(ann, ids[1])
@@ -276,7 +278,7 @@ test "set-aside rows get one fresh preview, which has to be accepted too" with s
     _ = change(mia, ids[2], `{"status":"open"}`)
     fresh = refresh(ann, id)
     expect fresh.status() == 201 and fresh.text_at("refresh_of") == id
-    expect fresh.json_at("rows") == `{"ready":1,"failed":0,"written":0,"set_aside":0}`
+    expect fresh.json_at("rows") == `{"ready":1,"failed":0,"written":0,"set_aside":0,"discarded":0}`
     expect ann.get("/edits/{id}").text_at("refreshed_as") == fresh.text_at("id")
     expect refresh(ann, id).text_at("error") == "already_refreshed"
     expect due_dates(ann)[1] == "2027-03-30"
@@ -298,6 +300,45 @@ test "a fresh preview leaves out a row that's gone or no longer matches" with sc
   })
 }
 
+fn reject(client: TestClient, id: Str) -> Reply { client.post("/edits/{id}/reject", "") }
+
+test "an edit is rejected by its author or a manager, and is then never written" with scenarios {
+  with_team((ann, mia) => {
+    _ = add_tickets(mia)
+    before = due_dates(ann)
+    expect reject(ann, push_back(mia)).status() == 403
+    for client in [ann, mia] {
+      id = push_back(ann)
+      expect reject(client, id).text_at("status") == "rejected"
+      expect accept(mia, id).text_at("error") == "already_decided"
+      expect ann.get("/edits/{id}").int_at("rows.discarded") == 2
+      expect ann.get("/edits/{id}/rows?status=discarded").int_at("items.size") == 2
+    }
+
+    expect due_dates(ann) == before
+  })
+}
+
+test "a manager deletes a decided edit, which undoes nothing" with scenarios {
+  with_team((ann, mia) => {
+    _ = add_tickets(mia)
+    (first, second) = (push_back(ann), push_back(ann))
+    expect mia.delete("/edits/{first}").text_at("error") == "still_pending"
+    for id in [first, second] { _ = accept(mia, id) }
+    expect reject(mia, first).text_at("error") == "already_decided"
+    expect ann.delete("/edits/{first}").status() == 403
+    expect mia.delete("/edits/{first}").status() == 204
+    expect ann.get("/edits/{first}/rows").status() == 404
+    expect due_dates(ann) == pushed_back_once
+
+    // Deleting a fresh preview doesn't allow another.
+    fresh = refresh(ann, second).text_at("id")
+    _ = accept(mia, fresh)
+    expect mia.delete("/edits/{fresh}").status() == 204
+    expect refresh(ann, second).text_at("error") == "already_refreshed"
+  })
+}
+
 // Gives the next two tests a person in each role, and a request that works for each route.
 fn set_up_team(name: Str) -> Customer {
   root = log_in_admin()
@@ -311,12 +352,16 @@ fn set_up_team(name: Str) -> Customer {
   for id in edits[..2] { expect accept(manager, id).status() == 200 }
   expect refresh(analyst, edits[0]).status() == 201
   expect submit(analyst, "true", [("title", "status"), ("status", "title")], name).status() == 201
+  expect reject(analyst, push_back(analyst, name)).status() == 200
+  pair = `{"records":[{"title":"Chair"},{"title":"Lamp"}]}`
+  expect analyst.post("/tables/{name}/records", pair).status() == 201
   Customer {
     people: [root, manager, analyst],
     refused: [
       (guest, "/* except /join /login /logout /healthz"),
       (analyst, "POST /tables"),
       (analyst, "POST /edits/:id/accept"),
+      (analyst, "DELETE /edits/:id"),
       (analyst, "/members/*"),
       (manager, "/members/*"),
     ],

@@ -7,7 +7,7 @@ pub data Recipe { table_name: Text, filter: Text, assignments: List<(Text, Text)
 // Who did something, and when.
 pub data Stamp { member_id: Text, name: Text, at: Moment }
 
-pub type Status = pending | accepted(Stamp)
+pub type Status = pending | accepted(Stamp) | rejected(Stamp)
 
 // `ready` and `failed` count the preview's rows.
 pub data MassEdit {

@@ -64,7 +64,7 @@ pub State is saved_state.Stored {
       match (old_edit, new_edit) {
         (none, some(new)) => new.status is :pending
         (some(was), some(new)) => is_next_step(was, new)
-        (_, none) => false
+        (was, none) => was?.status is not some(:pending)
       }
     })
 
@@ -89,6 +89,7 @@ fn is_next_step(was: MassEdit, new: MassEdit) -> Bool {
     :pending => new == MassEdit { ..was, status: new.status }
     :accepted(_) => was.refreshed_as is none
       and new == MassEdit { ..was, refreshed_as: new.refreshed_as }
+    :rejected(_) => false
   }
 }
 

@@ -97,6 +97,15 @@ test "accepting can't write another value or record, or over someone's change" {
   expect refusal_to_accept(:manager, changed, "a", 2) == rule
 }
 
+test "a rejected edit stays rejected, and a pending one can't be deleted" {
+  rule = "an edit is decided once as it was submitted, and refreshed once"
+  expect refusal(:admin, example(), state => state.edits.remove("e")) == rule
+
+  var rejected = example()
+  rejected.edits.put("e", MassEdit { ..doubling, status: :rejected(stamp) })
+  expect refusal(:admin, rejected, state => mark_accepted(edit state)) == rule
+}
+
 test "an edit can't be rewritten, reopened, refreshed twice or made as already accepted" {
   rule = "an edit is decided once as it was submitted, and refreshed once"
   rewritten = MassEdit { ..doubling, recipe: Recipe { ..doubling.recipe, filter: "false" } }
