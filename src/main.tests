@@ -1,8 +1,11 @@
 // These tests run the real server on a simulated network, disk and clock.
 import json
+import tasks
 import server/access_test { Customer }
 import server/request_search
-import server/scenarios { Reply, TestClient, anonymous, as_user, day, kill, start, wait }
+import server/scenarios {
+  Reply, TestClient, anonymous, as_user, day, kill, power_loss, start, wait,
+}
 
 fn with_server(scenario: fn()) {
   scenarios.run(main, settings: ["ADMIN_NAME=root", "ADMIN_PASSWORD=a long password"], scenario)
@@ -336,6 +339,95 @@ test "a manager deletes a decided edit, which undoes nothing" with scenarios {
     _ = accept(mia, fresh)
     expect mia.delete("/edits/{fresh}").status() == 204
     expect refresh(ann, second).text_at("error") == "already_refreshed"
+  })
+}
+
+// `simulate(only: [])` has no faults, and tries many orders of the server's tasks.
+test "of two accepts and a reject at the same time, just one succeeds" with scenarios {
+  with_team((ann, mia) => {
+    _ = add_tickets(mia)
+    before = due_dates(ann)
+    id = push_back(ann)
+    statuses = simulate(only: [], () => {
+      tasks.map_index(3, at => if at == 0 {
+        reject(ann, id).status()
+      } else {
+        accept(mia, id).status()
+      })
+    })
+
+    expect statuses.sorted() == [200, 409, 409]
+    expect due_dates(ann) == if statuses[0] == 200 { before } else { pushed_back_once }
+  })
+}
+
+test "a change that races with a preview and two accepts is never overwritten" with scenarios {
+  with_team((ann, mia) => {
+    ids = add_tickets(mia)
+    statuses = simulate(only: [], () => tasks.map_index(3, at => {
+      if at == 0 {
+        change(ann, ids[1], `{"due":"2030-01-10"}`).status()
+      } else {
+        accept(mia, push_back(ann)).status()
+      }
+    }))
+
+    // It's pushed back once for each edit that saw the new date and was written.
+    expect statuses == [200, 200, 200]
+    edits = ann.get("/edits")
+    pushes = [0, 1].count(at => {
+      row = ann.get("/edits/{edits.text_at("items.{at}.id")}/rows")
+      row.text_at("items.1.status") == "written" and row.text_at("items.1.seen.due") >= "2030"
+    })
+
+    expect due_dates(ann)[1] == "2030-01-{10 + 3 * pushes}"
+  })
+}
+
+test "refreshes that race with the accept make one fresh preview, with every row" with scenarios {
+  with_team((ann, mia) => {
+    ids = add_tickets(mia)
+    id = push_back(ann)
+    _ = change(mia, ids[1], `{"priority":5}`)
+    var replies = simulate(only: [], () => {
+      tasks.map_index(3, at => if at == 0 { accept(mia, id) } else { refresh(ann, id) })
+    })
+
+    replies.push(refresh(ann, id))
+    made = replies.filter(reply => reply.status() == 201)
+    expect made.size == 1 and made[0].int_at("rows.ready") == 1
+  })
+}
+
+// This runs many times, with a crash, a power loss, a full disk or a failed sync at each write.
+test "whatever fails, an edit is written whole or not at all, and a retry is safe" with scenarios {
+  with_team((ann, mia) => {
+    _ = add_tickets(mia)
+    before = due_dates(ann)
+    id = push_back(ann)
+    retrying = mia.with_header("idempotency-key", "k")
+    reply = simulate(() => accept(retrying, id))
+
+    is_accepted = ann.get("/edits/{id}").text_at("status") == "accepted"
+    expect is_accepted or reply.end is not :status(200)
+    expect due_dates(ann) == if is_accepted { pushed_back_once } else { before }
+
+    expect accept(retrying, id).int_at("rows.written") == 2
+    expect due_dates(ann) == pushed_back_once
+  })
+}
+
+test "a preview and what it read survive a power loss" with scenarios {
+  with_team((ann, mia) => {
+    ids = add_tickets(mia)
+    id = push_back(ann)
+    rows = ann.get("/edits/{id}/rows").body
+    _ = change(mia, ids[0], `{"status":"closed"}`)
+    power_loss()
+    start([])
+    expect ann.get("/edits/{id}/rows").body == rows
+    _ = accept(mia, id)
+    expect due_dates(ann)[..2] == ["2027-03-10", "2027-04-02"]
   })
 }
 
