@@ -20,29 +20,29 @@ pub fn add_routes(edit router: http.Router<Text>) {
   })
 }
 
-// Values by the names of their fields, as they're sent and shown.
-type Values = Map<Text, json.Tree>
+// Values by the names of their fields.
+type SentValues = Map<Text, json.RawJson>
 
 // `path` says where the values are in the request.
-fn read_cells(schema: Schema, sent: Values, path: Str) -> List<Cell> {
-  sent.map((name, tree) => {
+fn read_cells(schema: Schema, sent: SentValues, path: Str) -> List<Cell> {
+  sent.map((name, raw) => {
     column = schema.column(name) else fail failures.bad_field("{path}.{name}", "isn't a field")
     kind = schema.fields[column].kind
-    held = Value.from_json(tree, kind)
+    held = Value.from_json(raw, kind)
       else fail failures.bad_field("{path}.{name}", "must be null or {value.describe(kind)}")
     Cell { column, value: held }
   })
 }
 
-data RecordView is Json { id: Text, values: Values }
+data RecordView is Json { id: Text, values: Map<Text, json.Tree> }
 
 fn view_of(schema: Schema, id: Str, record: Record) -> RecordView {
-  var values = Values()
+  var values = Map<Text, json.Tree>()
   for column, field in schema.fields { values[field.name] = record.values[column].to_json() }
   RecordView { id, values }
 }
 
-type Batch = List<Values> where it.size <= 10_000, "must have at most 10,000 records"
+type Batch = List<SentValues> where it.size <= 10_000, "must have at most 10,000 records"
 data NewRecords is Json { records: Batch }
 data Added is Json { ids: List<Text> }
 
@@ -79,7 +79,7 @@ fn show(_: Analyst, name: Str, id: Str) -> RecordView {
   view_of(state.schema(name), id, error.found(state.records.get((name, id))))
 }
 
-data Changes is Json { values: Values }
+data Changes is Json { values: SentValues }
 
 fn change(analyst: Analyst, request: Request, name: Str, id: Str, changes: Changes) -> Response {
   database.write(request, analyst.caller, (state, _) => {

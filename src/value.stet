@@ -43,15 +43,17 @@ pub fn Value.to_json(self) -> json.Tree {
   }
 }
 
-// Returns none if a field of this type can't hold what was sent.
-pub fn Value.from_json(sent: json.Tree, kind: Kind) -> Value? {
-  match sent {
-    :null => :blank
-    :text(text) if kind is :text => :text(try FieldText.of(text))
-    :text(text) if kind is :date => :date(try Date.parse(text))
-    :number(number) if kind is :number => :number(try read_number(number.source))
-    :bool(truth) if kind is :boolean => :boolean(truth)
-    else => none
+// Returns none if a field of this type can't hold what was sent. That's taken unparsed, since a
+// huge list that was sent by mistake would fill a request's memory as a Tree.
+pub fn Value.from_json(sent: json.RawJson, kind: Kind) -> Value? {
+  source = sent.text()
+  if source == "null" { return :blank }
+
+  match kind {
+    :text => :text(try FieldText.of(try json.try_decode<Text>(source)))
+    :number => :number(try read_number(source))
+    :date => :date(try Date.parse(try json.try_decode<Text>(source)))
+    :boolean => :boolean(try json.try_decode<Bool>(source))
   }
 }
 

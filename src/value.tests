@@ -1,4 +1,4 @@
-fn sent(text: Str, kind: Kind) -> Value? { Value.from_json(json.decode<json.Tree>(text), kind) }
+fn sent(text: Str, kind: Kind) -> Value? { Value.from_json(json.decode<json.RawJson>(text), kind) }
 
 test "what's shown reads back as the same value" (value: Value) {
   expect sent(value.to_json().json(), value.kind() else :text) == value
@@ -19,4 +19,8 @@ test "other values have to be of the field's type" {
   expect sent(each("1", "true", "[]", json.quote("a".repeat(10_001))), :text) is none
   expect sent(each("1", `"true"`), :boolean) is none
   expect sent("null", each(Kind.all)) == :blank
+}
+
+test "space around a value is ignored" {
+  expect sent(" null ", :text) == :blank and sent("\n1.5 ", :number) == :number(1.5)
 }

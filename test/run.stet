@@ -1,5 +1,5 @@
-// Checks the built server, with real sockets and files. It runs in an empty folder, with the
-// program's path in PROGRAM, a free port in PORT, and its address in URL.
+// Runs the largest requests through the built server, with real sockets and files. It starts in an
+// empty folder, with the program's path in PROGRAM, a free port in PORT, and its address in URL.
 import exec
 import json { Json }
 import settings
@@ -7,21 +7,105 @@ import web
 
 data Login is Json { name: Text, password: Text }
 data Session is Json { token: Text }
+data Added is Json { ids: List<Text> }
+data Counts is Json { ready: Int, written: Int, set_aside: Int }
+data Edit is Json { id: Text, rows: Counts }
+data Ticket is Json { priority: Int, due: Text }
+data Record is Json { values: Ticket }
+
+const admin = Login { name: "root", password: "a long password" }
+const largest_batch = 10_000
+const largest_edit = 20_000
 
 // Starts the server, and waits until it says that it's ready.
 fn start() -> exec.Child {
   program = settings.program("PROGRAM") else panic("PROGRAM isn't set")
-  options = exec.Start { output: :pipe, error: :inherit, overrides: exec.any_environment() }
+  options = exec.Start {
+    output: :pipe,
+    error: :inherit,
+    overrides: exec.any_environment(),
+    settings: [
+      exec.EnvVar { name: "ADMIN_NAME", value: "root" },
+      exec.EnvVar { name: "ADMIN_PASSWORD", value: "a long password" },
+    ],
+  }
+
   :started(server) = exec.start(program, options) else panic("the server didn't start")
   if Exec.stream(server, :output)?.next() is none { panic("the server didn't start") }
   server
 }
 
+fn status_of(api: web.Client, method: Str, path: Url, body: Str) -> Int {
+  sent = api.send(path, web.Request { method, body: :bytes("application/json", body) })
+  :response(response) = sent else panic("there was no response")
+  response.status
+}
+
+fn edit_body(filter: Str, due: Str) -> Text {
+  set = json.object().put("due", due)
+  json.object().put("table", "tickets").put("filter", filter).object("set", set).finish()
+}
+
+// Adds one batch of tickets, whose priorities are 0, 1, 2, 3, 4, 0 and so on.
+fn add_tickets(api: web.Client) -> List<Text> {
+  records = List.filled_by(largest_batch, at => Ticket { priority: at % 5, due: "2027-03-01" })
+  api.post_json<Added>(
+    "/tables/tickets/records",
+    json.object().put("records", records).finish(),
+  ).ids
+}
+
+fn expect_due(api: web.Client, id: Str, due: Str) {
+  if api.get_json<Record>("/tables/tickets/records/{id}").values.due != due {
+    panic("a date is wrong")
+  }
+}
+
 fn main() {
   url = settings.url("URL") else panic("URL isn't set")
-  api = web.Client { site: web.site(url) }
+  var api = web.Client { site: web.site(url), timeout: 60s }, server = start()
+  api.auth = web.bearer_from_secret(api.post_json<Session>("/login", json.encode(admin)).token, url)
+  tickets = `{"name":"tickets","fields":{"priority":"number","due":"date"}}`
+  if status_of(api, "POST", "/tables", tickets) != 201 { panic("the table wasn't made") }
+  ids = add_tickets(api) + add_tickets(api)
+
+  // Two edits of every ticket, so the first sets all of the second's rows aside.
+  first = api.post_json<Edit>("/edits", edit_body("true", "due + 1"))
+  second = api.post_json<Edit>("/edits", edit_body("true", "due + priority"))
+  if api.post_json<Edit>("/edits/{first.id}/accept", "\{}").rows.written != largest_edit {
+    panic("the first edit wasn't written")
+  }
+
+  // Both edits are really on the disk.
+  _ = exec.stop(server, :kill, 0s)
   server = start()
-  login = Login { name: "ann", password: "a long password" }
-  _ = api.post_json<Session>("/join", json.encode(login))
+  if api.post_json<Edit>("/edits/{second.id}/accept", "\{}").rows.set_aside != largest_edit {
+    panic("the second edit wasn't set aside")
+  }
+
+  fresh = api.post_json<Edit>("/edits/{second.id}/refresh", "\{}")
+  _ = api.post_json<Edit>("/edits/{fresh.id}/accept", "\{}")
+  expect_due(api, ids[0], "2027-03-02")
+  expect_due(api, ids[largest_edit - 1], "2027-03-06")
+
+  // One row too many is refused.
+  _ = api.post_json<Added>(
+    "/tables/tickets/records",
+    `{"records":[{"priority":9,"due":"2027-03-01"}]}`,
+  )
+  if status_of(api, "POST", "/edits", edit_body("true", "due")) != 422 {
+    panic("it wasn't refused")
+  }
+
+  // The longest formula, which is also the deepest tree.
+  longest = api.post_json<Edit>("/edits", edit_body("priority = 9", "due" + "+1".repeat(1_998)))
+  if longest.rows.ready != 1 { panic("the longest formula failed") }
+
+  // A value of 8 MB is a bad request, and doesn't run the server's request out of memory.
+  huge = `{"values":{"priority":[` + "0,".repeat(4_000_000) + "0]}}"
+  if status_of(api, "PATCH", "/tables/tickets/records/{ids[0]}", huge) != 400 {
+    panic("the huge value wasn't refused")
+  }
+
   if exec.stop(server, :term, 10s) is not :exited(0) { panic("the server didn't stop cleanly") }
 }
