@@ -2,13 +2,40 @@
 import error
 import ./access { Role }
 import ./mass_edit { MassEdit, Stamp }
+import ./plan { is_result_of }
 import ./state { State }
 
 // Writes each ready row whose preview still stands, and sets the other ready rows aside.
 pub fn accept(edit state: State, id: Str, by: Stamp) {
+  claim succeeds == ((old state).edits.row(id)?.status is some(:pending))
+  claim if succeeds { state.edits.row(id)?.status is some(:accepted(_)) }
+  claim if succeeds and (old state).edits.row(id) is some(accepted) {
+    every name: Text, record_id: Text {
+      if name == accepted.recipe.table_name {
+        is_settled(old state, state, id, name, record_id)
+      } else {
+        state.records.row((name, record_id)) == (old state).records.row((name, record_id))
+      }
+    }
+  }
+
   pending = pending_edit(state, id)
   table_name = pending.recipe.table_name
-  for key in state.previews.keys_in(:under(id)) {
+  keys = state.previews.keys_in(:under(id))
+  for done, key in keys {
+    invariant every name: Text, record_id: Text {
+      if name == table_name and keys[..done].has((id, record_id)) {
+        is_settled(old state, state, id, name, record_id)
+      } else {
+        state.records.row((name, record_id)) == (old state).records.row((name, record_id))
+      }
+    }
+
+    invariant every record_id: Text {
+      keys[..done].has((id, record_id))
+        or state.conflicts.row((id, record_id)) == (old state).conflicts.row((id, record_id))
+    }
+
     some(:ready(plan)) = state.previews.get(key) else continue
     record_key = (table_name, key.1)
     match plan.settle(state.records.get(record_key)) {
@@ -18,6 +45,27 @@ pub fn accept(edit state: State, id: Str, by: Stamp) {
   }
 
   state.edits.put(id, MassEdit { ..pending, status: :accepted(by) })
+}
+
+// What accepting the edit does to one record of its table.
+spec fn is_settled(
+  before: State,
+  after: State,
+  id: Text,
+  table_name: Text,
+  record_id: Text,
+) -> Bool {
+  (was, now) =
+    (before.records.row((table_name, record_id)), after.records.row((table_name, record_id)))
+  conflict = after.conflicts.row((id, record_id))
+  has_no_new_conflict = conflict == before.conflicts.row((id, record_id))
+  some(:ready(plan)) =
+    before.previews.row((id, record_id)) else return now == was and has_no_new_conflict
+  if was is some(record) and plan.stands_for(record) {
+    now is some(written) and is_result_of(written, record, plan.writes) and has_no_new_conflict
+  } else {
+    now == was and conflict is not none
+  }
 }
 
 pub fn reject(edit state: State, id: Str, by: Stamp, role: Role) {

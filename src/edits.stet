@@ -52,6 +52,7 @@ fn refresh(analyst: Analyst, request: Request, id: Str) -> Response {
   selected = database.read(request, state => selection.of_set_aside(state, id, today))
   database.write(request, analyst.caller, (state, tx) => {
     earlier = state.mass_edit(id)
+    if earlier.status is not :accepted(_) { panic("only an accepted edit has rows set aside") }
     if earlier.refreshed_as is not none {
       fail error.conflict("its rows already have a fresh preview", code: "already_refreshed")
     }

@@ -37,7 +37,9 @@ pub State is saved_state.Stored {
     State { tables, records, edits, previews, conflicts: _ } = after
 
     // Records and previews refer to fields by position, and formulas were checked against them.
-    tx.guard_rule("a table's fields never change", tables.all_old_rows(before.tables, _ => false))
+    fields_fixed = tables.all_old_rows(before.tables, _ => false)
+    kept_fields_fixed = tx.keeps_rule("a table's fields never change", fields_fixed)
+    proved require kept_fields_fixed
 
     is_manager = tx.role >= Role.manager.rank
     tx.guard_rule(
@@ -58,7 +60,8 @@ pub State is saved_state.Stored {
         or (new_row is none and not edits.has(id))
     })
 
-    tx.guard_rule("a preview never changes", is_frozen)
+    kept_is_frozen = tx.keeps_rule("a preview never changes", is_frozen)
+    proved require kept_is_frozen
 
     moves_forward = edits.all_changes(before.edits, (_, old_edit, new_edit) => {
       match (old_edit, new_edit) {
@@ -68,7 +71,11 @@ pub State is saved_state.Stored {
       }
     })
 
-    tx.guard_rule("an edit is decided once as it was submitted, and refreshed once", moves_forward)
+    kept_moves_forward = tx.keeps_rule(
+      "an edit is decided once as it was submitted, and refreshed once",
+      moves_forward,
+    )
+    proved require kept_moves_forward
 
     accepted_by_manager = edits.all_changes(before.edits, (_, old_edit, new_edit) => {
       is_manager or not is_acceptance(old_edit, new_edit)
