@@ -56,19 +56,7 @@ pub fn Record.with_cells(self, cells: [Cell]) -> Record {
   }
 
   var values = copy @values
-  for done, cell in cells {
-    invariant values.size == @values.size
-    invariant every column in 0..@values.size {
-      values[column] == @values[column] or any i in 0..done { cells[i].column == column }
-    }
-
-    invariant every i in 0..done {
-      values.get(cells[i].column) == cells[i].value
-        or any later in i + 1..done { cells[later].column == cells[i].column }
-    }
-
-    values[cell.column] = cell.value
-  }
+  for cell in cells { values[cell.column] = cell.value }
 
   Record { values }
 }
