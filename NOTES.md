@@ -14,3 +14,19 @@
 5. The selection is frozen: a preview never changes, and no record outside it is written.
 6. Only a manager accepts an edit, and it's applied once, all together or not at all.
 7. A field only ever holds a value of its type, or a blank.
+
+## Other rules
+- An edit is refreshed only once, even if the fresh preview is then rejected or deleted. Two fresh previews could apply a formula to a row twice. A fresh preview that sets rows aside can be refreshed in its turn.
+- A fresh preview runs the filter again on the set-aside rows alone, and leaves out those that are deleted or no longer match. Failed rows aren't part of it.
+- `today()` is the date in UTC when the preview is made, so a fresh preview has its own.
+- A row is set aside if a field that it writes has changed, even to the value that it would have written.
+- A row whose filter has no result is listed as failed, and not silently left out. Failed rows don't stop the others from being accepted.
+- An edit that selects nothing is still saved. A pending edit never expires.
+- An operation on constants that has no result, such as `1 / 0`, is refused when it's submitted, even in a branch that's never taken.
+- Texts are compared by code point, so case matters, and `length` counts code points. An empty text isn't a blank.
+- Days and months have to be whole numbers. `add_months` moves a day that the new month lacks to that month's last day.
+- A number with more than 4 places is refused as input, and never rounded.
+- Tables and fields are named by up to 64 of a-z, 0-9 and _, with no digit first and no keyword. A table can't be altered or dropped.
+- If an edit's records grow so much after its preview that accepting would write over 64 MiB, that gets 413 and writes nothing. Reject it, and submit smaller edits.
+- A preview has the server's usual 30 seconds, which only very long formulas over a large table can use up. It then saves nothing.
+- An admin can't change their own role or another admin's.
