@@ -86,13 +86,13 @@ A table has up to 100 fields, a text 10,000 bytes, and a formula 4,000 bytes and
 ## What's proved, and what isn't
 
 Proved, for any formulas that the parser produces and any records:
-- The fields that a preview watches are exactly those that its filter and formulas looked at, and those that it writes.
+- A ready row lists exactly the fields that its filter and each formula looked at. It watches those and the fields that it writes, and no others.
 - Accepting sets a ready row aside exactly when its record is gone, or one of those fields has a different value.
 - Otherwise it writes the stored preview's values, and changes no other field and no other record. Those values are also what each formula gives for the record just before the edit, the filter still selects it, and any change that someone made in between is kept.
-- No route changes a stored preview or a table's fields, or changes the status of a decided edit.
+- No route changes a table's fields. Until an edit is deleted, no route changes its preview, or, once it's decided, its status or the rows that it set aside.
 
 The proofs are about calls that return, and they trust the store.
 
 Checked on every change to the data, which is refused if it breaks one: records fit their table's types, only a manager accepts an edit or adds a table, and accepting writes nothing but previewed values.
 
-Only tested: parsing and type checking, what each operator and function computes, the walk that finds a preview's records, that the JSON shows the stored values, the other permissions, and that an edit is written whole through races, crashes and power losses.
+Only tested: parsing and type checking, what each operator and function computes, the walk that finds a preview's records, which fields a conflict names, that the JSON shows the stored values, the other permissions, and that an edit is written whole through races, crashes and power losses.

@@ -74,6 +74,8 @@ test "a member's role applies from their next request" with scenarios {
     expect root.get("/members").text_at("items.1.role") == "analyst"
     expect bo.get("/tables").body == `{"items":[],"next":null}`
     expect bo.post("/tables", tickets).status() == 403
+    root_id = root.get("/members").text_at("items.0.id")
+    expect root.put("/members/{root_id}/role", `{"role":"guest"}`).status() == 403
     expect root.put("/members/nobody/role", `{"role":"analyst"}`).status() == 404
   })
 }

@@ -37,6 +37,13 @@ pub fn Program.preview(self, record: Record) -> Preview? {
       }
   }
 
+  // It lists what each calculation read.
+  claim if result is some(:ready(plan)) {
+    lists_reads(plan.filter_reads, @filter, record) and every i in 0..plan.writes.size {
+      lists_reads(plan.writes[i].reads, @assignments[i].formula, record)
+    }
+  }
+
   // It's right for this record, and for any other in which those fields are the same.
   claim if result is some(:ready(plan)) {
     plan.stands_for(record) and every other: Record {
@@ -54,6 +61,10 @@ pub fn Program.preview(self, record: Record) -> Preview? {
   var writes = List<Write>(), watched = copy filter_reads
   for done, Assignment { column, formula } in @assignments {
     invariant writes.size == done
+    invariant every i in 0..done {
+      lists_reads(writes[i].reads, @assignments[i].formula, record)
+    }
+
     invariant every i in 0..done {
       writes[i].column == @assignments[i].column
         and meaning(@assignments[i].formula, record) is not none
@@ -104,6 +115,10 @@ pub fn Plan.settle(self, current: Record?) -> Outcome {
     column: write.column,
     value: write.value,
   })))
+}
+
+spec fn lists_reads(reads: [Column], formula: Formula, record: Record) -> Bool {
+  every column: Column { reads.has(column) == looks_at(formula, record, column) }
 }
 
 spec fn Assignment.touches(self, record: Record, column: Column) -> Bool {

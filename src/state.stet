@@ -34,7 +34,7 @@ pub State is saved_state.Stored {
 
   fn rules(before: State, after: State, edit tx: Tx) {
     // A new table won't compile until it's listed here.
-    State { tables, records, edits, previews, conflicts: _ } = after
+    State { tables, records, edits, previews, conflicts } = after
 
     // Records and previews refer to fields by position, and formulas were checked against them.
     fields_fixed = tables.all_old_rows(before.tables, _ => false)
@@ -76,6 +76,18 @@ pub State is saved_state.Stored {
       moves_forward,
     )
     proved require kept_moves_forward
+
+    aside_by_acceptance = conflicts.all_changes(before.conflicts, ((id, _), _, new_row) => {
+      if new_row is none {
+        not edits.has(id)
+      } else {
+        is_acceptance(before.edits.get(id), edits.get(id))
+      }
+    })
+
+    kept_aside_by_acceptance =
+      tx.keeps_rule("only accepting sets a row aside, and it stays there", aside_by_acceptance)
+    proved require kept_aside_by_acceptance
 
     accepted_by_manager = edits.all_changes(before.edits, (_, old_edit, new_edit) => {
       is_manager or not is_acceptance(old_edit, new_edit)

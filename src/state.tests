@@ -121,3 +121,13 @@ test "an edit can't be rewritten, reopened, refreshed twice or made as already a
   accepted.edits.put("e", MassEdit { ..refreshed, refreshed_as: "g" })
   expect refusal(:admin, accepted, state => state.edits.put("e", refreshed)) == rule
 }
+
+test "a row is set aside only as its edit is accepted, and stays so" {
+  rule = "only accepting sets a row aside, and it stays there"
+  expect refusal(:admin, example(), state => state.conflicts.put(("e", "a"), :deleted)) == rule
+
+  var accepted = example()
+  mark_accepted(edit accepted)
+  accepted.conflicts.put(("e", "a"), :deleted)
+  expect refusal(:admin, accepted, state => state.conflicts.remove(("e", "a"))) == rule
+}
