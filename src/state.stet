@@ -100,6 +100,17 @@ pub State is saved_state.Stored {
     })
 
     tx.guard_rule("accepting writes only what the preview showed", as_previewed)
+
+    records_untouched = records.all_changes(before.records, (_, _, _) => false)
+    only_accepting_writes = edits.all_changes(before.edits, (_, old_edit, new_edit) => {
+      records_untouched or is_acceptance(old_edit, new_edit)
+    })
+
+    kept_only_accepting_writes = tx.keeps_rule(
+      "submitting, refreshing, rejecting or deleting an edit changes no record",
+      only_accepting_writes,
+    )
+    proved require kept_only_accepting_writes
   }
 }
 

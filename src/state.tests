@@ -131,3 +131,34 @@ test "a row is set aside only as its edit is accepted, and stays so" {
   accepted.conflicts.put(("e", "a"), :deleted)
   expect refusal(:admin, accepted, state => state.conflicts.remove(("e", "a"))) == rule
 }
+
+type Paperwork = submit | refresh | reject | delete
+
+fn Paperwork.apply(self, edit state: State) {
+  match self {
+    :submit => state.edits.put("f", doubling)
+    :refresh => state.edits.put("done", MassEdit { ..state.mass_edit("done"), refreshed_as: "f" })
+    :reject => state.edits.put("e", MassEdit { ..doubling, status: :rejected(stamp) })
+    :delete => state.edits.remove("done")
+  }
+}
+
+test "no step of an edit but accepting can add, change or remove a record" {
+  var before = example()
+  before.edits.put("done", MassEdit { ..doubling, status: :accepted(stamp) })
+  step = each(Paperwork.all)
+  expect refusal(:admin, before, state => step.apply(edit state)) == ""
+
+  (id, record): (Text, Record?) =
+    each(("a", some(counter(2))), ("c", some(counter(1))), ("b", none))
+  broken = refusal(:admin, before, state => {
+    step.apply(edit state)
+    if record is some(new) {
+      state.records.put(("t", id), new)
+    } else {
+      state.records.remove(("t", id))
+    }
+  })
+
+  expect broken == "submitting, refreshing, rejecting or deleting an edit changes no record"
+}
