@@ -1,5 +1,7 @@
 // Who may do what. Everyone who has been given a role works on the same tables.
+import error
 import server/http
+import server/saved_state { Tx }
 import server/verbs
 
 // Each role includes those above it. Someone who has just joined is a guest, and can see nothing.
@@ -12,6 +14,14 @@ pub table Role | rank: Int {
 
 pub fn Role.of_rank(rank: Int) -> Role {
   Role.all.first_where(role => role.rank == rank) else panic("every rank comes from a Role")
+}
+
+// A route's `Manager` has already refused anyone else, but a proof can't see that. So a change that
+// only a manager may make calls this, and `State.rules` isn't proved if one forgets to.
+pub fn check_manager(tx: Tx) {
+  if tx.role < Role.manager.rank {
+    fail error.forbidden("only a manager can do that", code: "not_allowed")
+  }
 }
 
 // An analyst may withdraw their own edit, and a manager may reject anyone's.

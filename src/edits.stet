@@ -81,6 +81,7 @@ fn save_preview(
 
 fn accept(manager: Manager, request: Request, id: Str) -> Response {
   database.write(request, manager.caller, (state, tx) => {
+    access.check_manager(tx)
     decisions.accept(edit state, id, stamp(tx))
     http.json_of(200, edit_views.of_edit(state, id))
   })
@@ -94,7 +95,8 @@ fn reject(analyst: Analyst, request: Request, id: Str) -> Response {
 }
 
 fn delete(manager: Manager, request: Request, id: Str) -> Response {
-  database.write(request, manager.caller, (state, _) => {
+  database.write(request, manager.caller, (state, tx) => {
+    access.check_manager(tx)
     decisions.forget(edit state, id)
     http.empty(204)
   })

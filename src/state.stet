@@ -42,10 +42,9 @@ pub State is saved_state.Stored {
     proved require kept_fields_fixed
 
     is_manager = tx.role >= Role.manager.rank
-    tx.guard_rule(
-      "only a manager adds a table",
-      tables.all_changes(before.tables, (_, _, _) => is_manager),
-    )
+    added_by_manager = tables.all_changes(before.tables, (_, _, _) => is_manager)
+    kept_added_by_manager = tx.keeps_rule("only a manager adds a table", added_by_manager)
+    proved require kept_added_by_manager
 
     records_fit = records.all_changes(before.records, ((name, _), _, new) => {
       record = new else return true
@@ -93,13 +92,24 @@ pub State is saved_state.Stored {
       is_manager or not is_acceptance(old_edit, new_edit)
     })
 
-    tx.guard_rule("only a manager accepts an edit", accepted_by_manager)
+    kept_accepted_by_manager = tx.keeps_rule("only a manager accepts an edit", accepted_by_manager)
+    proved require kept_accepted_by_manager
+
+    dropped_by_manager = edits.all_changes(before.edits, (_, _, new_edit) => {
+      new = new_edit else return is_manager
+      is_manager or new.status is not :rejected(_) or new.submitted.member_id == tx.user_id
+    })
+
+    kept_dropped_by_manager =
+      tx.keeps_rule("only a manager deletes an edit, or rejects someone else's", dropped_by_manager)
+    proved require kept_dropped_by_manager
 
     as_previewed = edits.all_changes(before.edits, (id, old_edit, new_edit) => {
       not is_acceptance(old_edit, new_edit) or writes_only_previewed_values(before, after, id)
     })
 
-    tx.guard_rule("accepting writes only what the preview showed", as_previewed)
+    kept_as_previewed = tx.keeps_rule("accepting writes only what the preview showed", as_previewed)
+    proved require kept_as_previewed
 
     records_untouched = records.all_changes(before.records, (_, _, _) => false)
     only_accepting_writes = edits.all_changes(before.edits, (_, old_edit, new_edit) => {

@@ -87,6 +87,25 @@ test "only a manager accepts an edit" {
   expect refusal_to_accept(:analyst, example(), "a", 2) == "only a manager accepts an edit"
 }
 
+test "an analyst can reject only their own edit, and can't delete one" {
+  rule = "only a manager deletes an edit, or rejects someone else's"
+  for (author, role, broken) in [
+    ("someone", Role.analyst, ""),
+    ("other", Role.analyst, rule),
+    ("other", Role.manager, ""),
+  ] {
+    submitted = MassEdit { ..doubling, submitted: Stamp { ..stamp, member_id: author } }
+    rejected = MassEdit { ..submitted, status: :rejected(stamp) }
+    var before = State {}
+    before.edits.put("e", submitted)
+    expect refusal(role, before, state => state.edits.put("e", rejected)) == broken
+
+    before.edits.put("e", rejected)
+    expect refusal(role, before, state => state.edits.remove("e"))
+      == if role is :manager { "" } else { rule }
+  }
+}
+
 test "accepting can't write another value or record, or over someone's change" {
   rule = "accepting writes only what the preview showed"
   expect refusal_to_accept(:manager, example(), "a", 3) == rule

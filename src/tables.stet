@@ -24,7 +24,8 @@ fn view_of(name: Str, schema: Schema) -> TableView {
 
 fn create(manager: Manager, request: Request, new: NewTable) -> Response {
   schema = Schema { fields: new.fields.map((name, kind) => Field { name, kind }) }
-  database.write(request, manager.caller, (state, _) => {
+  database.write(request, manager.caller, (state, tx) => {
+    access.check_manager(tx)
     if state.tables.has(new.name) { fail error.conflict("that name is taken", code: "taken") }
     state.tables.insert(new.name, schema)
     Created(view_of(new.name, schema)).respond()
