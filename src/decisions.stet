@@ -64,7 +64,7 @@ spec fn is_settled(
   if was is some(record) and plan.stands_for(record) {
     now is some(written) and is_result_of(written, record, plan.writes) and has_no_new_conflict
   } else {
-    now == was and conflict is not none
+    now == was and conflict is some(reason) and plan.is_explained_by(reason, was)
   }
 }
 

@@ -15,13 +15,17 @@ pub type Formula =
 // reads nothing.
 pub fn Formula.evaluate(self, record: Record, edit reads: List<Column>) -> Value fails Problem {
   claim if fails { meaning(self, record) is none }
-  claim if succeeds {
-    every column: Column {
-      reads.has(column) == ((old reads).has(column) or looks_at(self, record, column))
+  claim every column: Column {
+    reads.has(column) == ((old reads).has(column) or looks_at(self, record, column))
+  }
+
+  // No read goes unrecorded: it ends the same way for any record that agrees on those fields.
+  claim if fails {
+    every other: Record {
+      if agree_on(reads, record, other) { meaning(self, other) is none }
     }
   }
 
-  // No read goes unrecorded: the result is the same for any record that agrees on those fields.
   claim if succeeds {
     every other: Record {
       if agree_on(reads, record, other) { meaning(self, other) == result }
@@ -41,7 +45,7 @@ pub fn Formula.evaluate(self, record: Record, edit reads: List<Column>) -> Value
         invariant every column: Column {
           reads.has(column)
             == ((old reads).has(column)
-              or arguments[..done].count(each => looks_at(each, record, column)) > 0)
+              or any at in 0..done { looks_at(arguments[at], record, column) })
         }
 
         invariant every other: Record {
@@ -104,17 +108,21 @@ pub spec fn meaning(formula: Formula, record: Record) -> Value? {
   }
 }
 
-// Whether working the formula out for this record gets to that field.
+// Whether working the formula out for this record gets to that field. It goes from left to right,
+// and stops at the first part that has no result.
 pub spec fn looks_at(formula: Formula, record: Record, column: Column) -> Bool {
   match formula {
     :literal(_) => false
     :field(named) => named == column
-    :apply(_, arguments) => arguments.count(each => looks_at(each, record, column)) > 0
+    :apply(_, arguments) => any at in 0..arguments.size {
+      looks_at(arguments[at], record, column)
+        and every earlier in 0..at { meaning(arguments[earlier], record) is not none }
+    }
     :choose(condition, then, otherwise) => looks_at(condition, record, column)
-      or if meaning(condition, record) is some(:boolean(true)) {
-        looks_at(then, record, column)
-      } else {
-        looks_at(otherwise, record, column)
+      or match meaning(condition, record) {
+        some(:boolean(true)) => looks_at(then, record, column)
+        some(:boolean(false)) => looks_at(otherwise, record, column)
+        else => false
       }
     :fall_back(first, second) => looks_at(first, record, column)
       or (meaning(first, record) is some(:blank) and looks_at(second, record, column))

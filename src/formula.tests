@@ -25,5 +25,6 @@ test "a branch that isn't taken is neither read nor worked out" {
 
 test "a formula that fails still says what it read" {
   expect run(:apply(:divide, [field(2), field(3)])) == (none, [2, 3])
+  expect run(:apply(:plus, [:apply(:abs, [field(4)]), field(2)])) == (none, [4])
   expect run(:choose(field(4), field(2), field(3))) == (none, [4])
 }

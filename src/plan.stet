@@ -51,6 +51,8 @@ pub fn Program.preview(self, record: Record) -> Preview? {
     }
   }
 
+  claim if result is some(:failed(failure)) { @fails_as(record, failure) }
+
   var filter_reads = List<Column>()
   is_selected = @filter.test(record, edit filter_reads) catch problem {
     return :failed(Failure { column: none, problem, seen: record.cells(filter_reads) })
@@ -107,6 +109,8 @@ pub fn Plan.settle(self, current: Record?) -> Outcome {
     is_result_of(after, record, @writes)
   }
 
+  claim if result is :set_aside(conflict) { @is_explained_by(conflict, current) }
+
   record = current else return :set_aside(:deleted)
   stale = @seen.filter(cell => record.values[cell.column] != cell.value)
   if not stale.is_empty() { return :set_aside(:changed(stale.map(cell => cell.column))) }
@@ -140,6 +144,35 @@ pub spec fn Program.gives(self, record: Record, writes: [Write]) -> Bool {
     }
 }
 
+// Whether the failure names a formula that has no result for this record, and says what it saw.
+spec fn Program.fails_as(self, record: Record, failure: Failure) -> Bool {
+  column = failure.column else return meaning(@filter, record) is not some(:boolean(_))
+    and saw(failure.seen, @filter, record)
+
+  meaning(@filter, record) is some(:boolean(true)) and any each in @assignments {
+    each.column == column
+      and meaning(each.formula, record) is none
+      and saw(failure.seen, each.formula, record)
+  }
+}
+
+// Whether these are just the fields that the formula looks at, with the record's values.
+spec fn saw(seen: [Cell], formula: Formula, record: Record) -> Bool {
+  (every cell in seen { record.values.get(cell.column) == cell.value }) and every column: Column {
+    (any cell in seen { cell.column == column }) == looks_at(formula, record, column)
+  }
+}
+
+// Whether the conflict says truly that the record is gone, or which of the plan's fields differ.
+pub spec fn Plan.is_explained_by(self, conflict: Conflict, current: Record?) -> Bool {
+  record = current else return conflict is :deleted
+  conflict is :changed(columns) and every column: Column {
+    columns.has(column) == any cell in @seen {
+      cell.column == column and record.values.get(column) != cell.value
+    }
+  }
+}
+
 pub spec fn Plan.stands_for(self, record: Record) -> Bool {
   every cell in @seen { record.values.get(cell.column) == cell.value }
 }
@@ -161,6 +194,18 @@ pub proof fn set_aside_exactly_when_needed(program: Program, earlier: Record, no
       and plan.settle(now) returns outcome {
     (outcome is :set_aside(_)) == any column: Column {
       program.relies_on(earlier, column) and now.values.get(column) != earlier.values.get(column)
+    }
+  }
+}
+
+// Its conflict then names each of those fields, and no other.
+pub proof fn conflict_names_what_changed(program: Program, earlier: Record, now: Record) {
+  claim if program.preview(earlier) returns some(:ready(plan))
+      and plan.settle(now) returns :set_aside(conflict) {
+    conflict is :changed(columns) and every column: Column {
+      columns.has(column)
+        == (program.relies_on(earlier, column)
+          and now.values.get(column) != earlier.values.get(column))
     }
   }
 }
