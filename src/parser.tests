@@ -67,6 +67,24 @@ test "a blank condition is a problem, unless it's never reached" {
   expect result_of("not done and unknown", :boolean) == "false"
 }
 
+fn fields_read(source: Str) -> Text {
+  formula = parse(source, scope, :boolean)
+  var reads = List<Column>()
+  _ = formula.evaluate(record, edit reads) catch _ {}
+  reads.map(column => scope.schema.fields[column].name).join(" ")
+}
+
+test fields_read {
+  "not done"                             => "done"
+  "done and order = 3"                   => "done order"
+  "not done and order = 3"               => "done"
+  "done or order = 3"                    => "done"
+  "not done or order = 3"                => "done order"
+  "unknown or done"                      => "unknown"
+  "order = 1 and done or note = 'Hi'"    => "order note"
+  "order = 3 and (done or note = 'Bye')" => "order done"
+}
+
 test "wrong types are refused, even in a branch that's never taken" {
   expect refusal("day") == "1: it gives date, where number is needed"
   expect refusal("order * note") == "7: * takes (number, number), not (number, text)"

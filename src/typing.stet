@@ -1,6 +1,7 @@
 // Builds formulas from their parts, and refuses parts whose types don't go together.
-import ./formula { Formula }
+import ./formula { Formula, looks_at, meaning }
 import ./operations { Operation }
+import ./schema { Column, Record }
 import ./value { Kind, Value }
 
 // `kind` is none for a formula that can only be blank.
@@ -12,6 +13,12 @@ pub fn literal(value: Value) -> Typed { Typed { formula: :literal(value), kind: 
 
 // `name` is an operator or the name of a function.
 pub fn call(name: Str, arguments: [Typed]) -> Typed fails Mismatch {
+  claim if succeeds {
+    every record: Record, column: Column {
+      acts_as_described(name, arguments, result.formula, record, column)
+    }
+  }
+
   (yes, no) = (literal(:boolean(true)), literal(:boolean(false)))
   match (name, arguments) {
     ("not", [a]) => choose(name, a, no, yes)
@@ -34,6 +41,42 @@ pub fn call(name: Str, arguments: [Typed]) -> Typed fails Mismatch {
   }
 }
 
+// What README.md says that each name gives and reads, however `call` has rewritten it.
+spec fn acts_as_described(
+  name: Str,
+  arguments: [Typed],
+  built: Formula,
+  record: Record,
+  column: Column,
+) -> Bool {
+  (given, reads) = (meaning(built, record), looks_at(built, record, column))
+  match (name, arguments) {
+    ("not", [a]) => reads == a.reads(record, column) and match a.truth(record) {
+      some(holds) => given == :boolean(not holds)
+      none => given is none
+    }
+    ("and", [a, b]) | ("or", [a, b]) => {
+      // The right side is needed only if the left is true for `and`, or false for `or`.
+      needs_right = a.truth(record) == (name == "and")
+      truth = if needs_right { b.truth(record) } else { a.truth(record) }
+      reads == (a.reads(record, column) or (needs_right and b.reads(record, column)))
+        and given == truth.map(holds => Value.boolean(holds))
+    }
+    ("if", [condition, a, b]) => built == :choose(condition.formula, a.formula, b.formula)
+    ("coalesce", [a, b]) => built == :fall_back(a.formula, b.formula)
+    else => true  // `apply` has a claim of its own.
+  }
+}
+
+spec fn Typed.reads(self, record: Record, column: Column) -> Bool {
+  looks_at(@formula, record, column)
+}
+
+// This is none if it's blank, or has no result.
+spec fn Typed.truth(self, record: Record) -> Bool? {
+  if meaning(@formula, record) is some(:boolean(holds)) { holds } else { none }
+}
+
 fn choose(name: Str, condition: Typed, then: Typed, otherwise: Typed) -> Typed {
   if condition.kind != :boolean {
     fail Mismatch { message: "{name} needs a boolean, not {kind_name(condition.kind)}" }
@@ -54,6 +97,18 @@ fn common_kind(name: Str, a: Typed, b: Typed) -> Kind? {
 }
 
 fn apply(operation: Operation, arguments: [Typed]) -> Typed {
+  // Working out constants early changes neither the result nor what's read.
+  spec plain = Formula.apply(operation, arguments.map(each => each.formula))
+  claim if succeeds {
+    every record: Record { meaning(result.formula, record) == meaning(plain, record) }
+  }
+
+  claim if succeeds {
+    every record: Record, column: Column {
+      looks_at(result.formula, record, column) == looks_at(plain, record, column)
+    }
+  }
+
   kinds = arguments.map(argument => argument.kind)
   signatures = operation.signatures()
   signature = signatures.first_where(each => accepts(operation, each.takes, kinds)) else {
@@ -65,6 +120,7 @@ fn apply(operation: Operation, arguments: [Typed]) -> Typed {
   constants =
     arguments.filter_map(each => if each.formula is :literal(value) { value } else { none })
   if constants.size == arguments.size {
+    prove every at, each in arguments { each.formula == :literal(constants[at]) }
     return literal(operation.apply(constants) catch problem {
       fail Mismatch { message: problem.message }
     })
