@@ -1,7 +1,7 @@
 // A formula whose types have been checked, and how it's worked out for one record.
 import ./operations { Operation, Problem }
-import ./schema { Column, Record }
-import ./value { Value }
+import ./schema { Column, Record, Schema }
+import ./value { Kind, Value }
 
 // `and`, `or` and `not` are written with `choose`.
 pub type Formula =
@@ -14,10 +14,14 @@ pub type Formula =
 // Adds each field that it looks at to `reads`, even if it then fails. A branch that isn't taken
 // reads nothing.
 pub fn Formula.evaluate(self, record: Record, edit reads: List<Column>) -> Value fails Problem {
+  proved require is_safe(self, record)
+  claim never panics except ["deep recursion"]
   claim if fails { meaning(self, record) is none }
   claim every column: Column {
     reads.has(column) == ((old reads).has(column) or looks_at(self, record, column))
   }
+
+  claim every column in reads { (old reads).has(column) or column < record.values.size }
 
   // No read goes unrecorded: it ends the same way for any record that agrees on those fields.
   claim if fails {
@@ -42,6 +46,7 @@ pub fn Formula.evaluate(self, record: Record, edit reads: List<Column>) -> Value
       var values = List<Value>()
       for done, argument in arguments {
         invariant values.size == done
+        invariant every column in reads { (old reads).has(column) or column < record.values.size }
         invariant every column: Column {
           reads.has(column)
             == ((old reads).has(column)
@@ -72,6 +77,8 @@ pub fn Formula.evaluate(self, record: Record, edit reads: List<Column>) -> Value
 
 // Works out a formula whose type is boolean. A blank is neither true nor false.
 pub fn Formula.test(self, record: Record, edit reads: List<Column>) -> Bool fails Problem {
+  proved require is_safe(self, record)
+
   :boolean(holds) = @evaluate(record, edit reads) else fail Problem.blank_value
   holds
 }
@@ -86,11 +93,12 @@ pub spec fn meaning(formula: Formula, record: Record) -> Value? {
     :literal(value) => value
     :field(column) => record.values.get(column)
     :apply(operation, arguments) => {
-      values = arguments.map(argument => meaning(argument, record))
-      if values.has(none) {
+      meanings = arguments.map(argument => meaning(argument, record))
+      values = meanings.map(value => value else :blank)
+      if meanings.has(none) or not operation.can_take(values) {
         none
       } else {
-        answer(operation, values.map(value => value else :blank))
+        answer(operation, values)
       }
     }
     :choose(condition, then, otherwise) => match meaning(condition, record) {
@@ -129,6 +137,34 @@ pub spec fn looks_at(formula: Formula, record: Record, column: Column) -> Bool {
   }
 }
 
+// Whether the formula is of this type for every record that fits the table.
+pub spec fn is_typed(formula: Formula, schema: Schema, kind: Kind?) -> Bool {
+  every record: Record {
+    if schema.allows(record) { is_typed_for(formula, record, kind) }
+  }
+}
+
+// Whether it's safe to work out, and any result that it has is of this type or blank.
+pub spec fn is_typed_for(formula: Formula, record: Record, kind: Kind?) -> Bool {
+  is_safe(formula, record)
+    and if meaning(formula, record) is some(value) { value is :blank or value.kind() == kind }
+}
+
+// Whether the record has each field that's named, and each operation gets arguments that it takes.
+pub spec fn is_safe(formula: Formula, record: Record) -> Bool {
+  match formula {
+    :literal(_) => true
+    :field(column) => column < record.values.size
+    :apply(operation, arguments) => (every each in arguments { is_safe(each, record) })
+      and operation.can_take(arguments.map(each => meaning(each, record) else :blank))
+    :choose(condition, then, otherwise) =>
+      is_safe(condition, record) and is_safe(then, record) and is_safe(otherwise, record)
+    :fall_back(first, second) => is_safe(first, record) and is_safe(second, record)
+  }
+}
+
 fn answer(operation: Operation, values: [Value]) -> Value? {
+  proved require operation.can_take(values)
+
   operation.apply(values) catch _ { none }
 }

@@ -84,8 +84,24 @@ pub table Problem   | message: Str {
   not_a_date        | "a text isn't a date such as 2027-01-31"
 }
 
-// The arguments have to fit one of the operation's signatures, or be blank.
+// Whether each argument is of the signature's type, or blank.
+pub spec fn Signature.fits(self, arguments: [Value]) -> Bool {
+  arguments.size == @takes.size and every at, argument in arguments { argument.fits(@takes[at]) }
+}
+
+pub spec fn Operation.can_take(self, arguments: [Value]) -> Bool {
+  any signature in @signatures() { signature.fits(arguments) }
+}
+
 pub fn Operation.apply(self, arguments: [Value]) -> Value fails Problem {
+  proved require @can_take(arguments)
+  claim never panics
+  claim if succeeds {
+    every signature in @signatures() {
+      if signature.fits(arguments) { result.kind() == signature.gives }
+    }
+  }
+
   if not @takes_blanks() and arguments.has(:blank) { fail Problem.blank_value }
 
   match (self, arguments) {

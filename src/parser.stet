@@ -1,7 +1,7 @@
 // Reads the text of a formula, and checks its types as it goes. README.md describes the language.
 import scan { ParseError, Scanner }
 import time { Date }
-import ./formula { Formula }
+import ./formula { Formula, is_typed }
 import ./schema { Schema, name_characters }
 import ./typing { Typed }
 import ./value { FieldText, Kind }
@@ -11,6 +11,8 @@ pub data Scope { schema: Schema, today: Date }
 
 // Returns a formula whose result is always of the `wanted` type, or blank.
 pub fn parse(source: Str, scope: Scope, wanted: Kind) -> Formula fails ParseError {
+  claim if succeeds { is_typed(result, scope.schema, wanted) }
+
   var input = scan.new(source)
   typed = read_level(edit input, scope, 0) catch TooDeep(_) {
     fail input.error("it's nested too deeply")
@@ -40,6 +42,7 @@ const levels: List<Level> = [
 
 fn read_level(edit input: Scanner, scope: Scope, level: Size) -> Typed {
   max_depth 600  // A pair of parentheses takes one call for each level, so this allows over 60.
+  claim if succeeds { is_typed(result.formula, scope.schema, result.kind) }
 
   match levels.get(level) else return read_operand(edit input, scope) {
     :prefix(operator) => {
@@ -50,6 +53,8 @@ fn read_level(edit input: Scanner, scope: Scope, level: Size) -> Typed {
     :infix(operators) => {
       var left = read_level(edit input, scope, level + 1)
       while eat_any_operator(edit input, operators) is some((at, operator)) {
+        invariant is_typed(left.formula, scope.schema, left.kind)
+
         right = read_level(edit input, scope, level + 1)
         left = call(input, at, operator, [left, right])
       }
@@ -82,6 +87,8 @@ const word_characters = ascii_set_where(c => c.is_letter() or name_characters.ha
 const number_characters = ascii_set("0123456789.")
 
 fn read_operand(edit input: Scanner, scope: Scope) -> Typed {
+  claim if succeeds { is_typed(result.formula, scope.schema, result.kind) }
+
   first = input.skip_to_token() else fail input.error("expected a value")
   if input.eat("(") {
     inner = read_level(edit input, scope, 0)
@@ -109,13 +116,20 @@ fn read_operand(edit input: Scanner, scope: Scope) -> Typed {
 }
 
 fn read_call(edit input: Scanner, scope: Scope, at: Size, name: Str) -> Typed {
+  claim if succeeds { is_typed(result.formula, scope.schema, result.kind) }
+
   if name == "today" {
     input.expect_token(")")
     return typing.literal(:date(scope.today))
   }
 
   var arguments: List<Typed> = [read_level(edit input, scope, 0)]
-  while input.eat_token(",") { arguments.push(read_level(edit input, scope, 0)) }
+  while input.eat_token(",") {
+    invariant every each in arguments { is_typed(each.formula, scope.schema, each.kind) }
+
+    arguments.push(read_level(edit input, scope, 0))
+  }
+
   input.expect_token(")")
   call(input, at, name, arguments)
 }

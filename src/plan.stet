@@ -1,13 +1,30 @@
 // What a mass edit does to one record: the preview, and later whether that preview still stands.
-import ./formula { Formula, agree_on, looks_at, meaning }
+import ./formula { Formula, agree_on, is_typed, looks_at, meaning }
 import ./operations { Problem }
-import ./schema { Cell, Column, Record }
+import ./schema { Cell, Column, Record, Schema }
 import ./value { Value }
 
 pub data Assignment { column: Column, formula: Formula }
 
-pub data Program { filter: Formula, assignments: List<Assignment> }
-  where every i in 0..assignments.size, j in 0..i { assignments[i].column != assignments[j].column }
+// A filter and assignments whose types have been checked against a table's fields.
+pub type Program {
+  pub readonly schema: Schema,
+  pub readonly filter: Formula,
+  pub readonly assignments: List<Assignment>,
+} where every i in 0..assignments.size, j in 0..i { assignments[i].column != assignments[j].column }
+  claim is_typed(@filter, @schema, :boolean)
+  claim every each in @assignments { each.suits(@schema) }
+
+pub fn Program.new(schema: Schema, filter: Formula, assignments: List<Assignment>) -> Program {
+  proved require is_typed(filter, schema, :boolean)
+  proved require every each in assignments { each.suits(schema) }
+
+  Program { schema, filter, assignments }
+}
+
+pub spec fn Assignment.suits(self, schema: Schema) -> Bool {
+  schema.fields.get(@column) is some(field) and is_typed(@formula, schema, field.kind)
+}
 
 // One assignment's result, and the fields that its formula read.
 pub data Write { column: Column, value: Value, reads: List<Column> }
@@ -24,6 +41,9 @@ pub type Preview = ready(Plan) | failed(Failure)
 
 // Returns none if the filter leaves the record out.
 pub fn Program.preview(self, record: Record) -> Preview? {
+  require @schema.allows(record)
+  claim never panics except ["deep recursion"]
+  claim if result is some(preview) { preview.fits(@schema) }
   claim (result is none) == (meaning(@filter, record) is some(:boolean(false)))
   claim (result is some(:ready(_)))
     == (meaning(@filter, record) is some(:boolean(true))
@@ -63,6 +83,7 @@ pub fn Program.preview(self, record: Record) -> Preview? {
   var writes = List<Write>(), watched = copy filter_reads
   for done, Assignment { column, formula } in @assignments {
     invariant writes.size == done
+    invariant every each in watched { each < record.values.size }
     invariant every i in 0..done {
       lists_reads(writes[i].reads, @assignments[i].formula, record)
     }
@@ -119,6 +140,15 @@ pub fn Plan.settle(self, current: Record?) -> Outcome {
     column: write.column,
     value: write.value,
   })))
+}
+
+// Whether each value that would be written is of its field's type, or blank.
+pub spec fn Preview.fits(self, schema: Schema) -> Bool {
+  if self is :ready(plan) {
+    every write in plan.writes {
+      schema.fields.get(write.column) is some(field) and write.value.fits(field.kind)
+    }
+  }
 }
 
 spec fn lists_reads(reads: [Column], formula: Formula, record: Record) -> Bool {
@@ -190,6 +220,7 @@ pub spec fn is_result_of(after: Record, before: Record, writes: [Write]) -> Bool
 // A record is previewed as `earlier`, and has become `now` by the time that the edit is accepted.
 // It's set aside exactly when a field that the edit relied on is different.
 pub proof fn set_aside_exactly_when_needed(program: Program, earlier: Record, now: Record) {
+  require program.schema.allows(earlier)
   claim if program.preview(earlier) returns some(:ready(plan))
       and plan.settle(now) returns outcome {
     (outcome is :set_aside(_)) == any column: Column {
@@ -200,6 +231,7 @@ pub proof fn set_aside_exactly_when_needed(program: Program, earlier: Record, no
 
 // Its conflict then names each of those fields, and no other.
 pub proof fn conflict_names_what_changed(program: Program, earlier: Record, now: Record) {
+  require program.schema.allows(earlier)
   claim if program.preview(earlier) returns some(:ready(plan))
       and plan.settle(now) returns :set_aside(conflict) {
     conflict is :changed(columns) and every column: Column {
@@ -213,6 +245,7 @@ pub proof fn conflict_names_what_changed(program: Program, earlier: Record, now:
 // Whatever has changed in between, a row that's written gets no stale result: the filter still
 // selects it, and each formula gives the previewed value for the record just before the edit.
 pub proof fn nothing_stale_is_written(program: Program, earlier: Record, now: Record) {
+  require program.schema.allows(earlier)
   claim if program.preview(earlier) returns some(:ready(plan))
       and plan.settle(now) returns :written(after) {
     program.gives(now, plan.writes) and is_result_of(after, now, plan.writes)
@@ -221,6 +254,7 @@ pub proof fn nothing_stale_is_written(program: Program, earlier: Record, now: Re
 
 // Whatever anyone has changed in between is still there afterward.
 pub proof fn no_change_is_lost(program: Program, earlier: Record, now: Record) {
+  require program.schema.allows(earlier)
   claim if program.preview(earlier) returns some(:ready(plan))
       and plan.settle(now) returns :written(after) {
     every column in 0..now.values.size {

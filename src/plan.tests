@@ -15,6 +15,7 @@ const d: Column = 3
 
 fn program(filter: Str, assignments: [(Column, Str)]) -> Program {
   Program {
+    schema: scope.schema,
     filter: parser.parse(filter, scope, :boolean),
     assignments: assignments.map(((column, source)) => {
       Assignment { column, formula: parser.parse(source, scope, :number) }

@@ -90,7 +90,7 @@ fn compile(state: State, recipe: Recipe, today: Date) -> Program {
     Assignment { column, formula: read_formula("set.{name}", source, scope, kind) }
   })
 
-  Program { filter, assignments }
+  Program(schema, filter, assignments)
 }
 
 // `path` says where the formula is in the request.

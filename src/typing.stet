@@ -1,11 +1,16 @@
 // Builds formulas from their parts, and refuses parts whose types don't go together.
-import ./formula { Formula, looks_at, meaning }
+import ./formula { Formula, is_typed_for, looks_at, meaning }
 import ./operations { Operation }
 import ./schema { Column, Record }
 import ./value { Kind, Value }
 
 // `kind` is none for a formula that can only be blank.
 pub data Typed { formula: Formula, kind: Kind? }
+  where if formula is :literal(value) { value.kind() == kind }
+
+pub spec fn Typed.is_right_for(self, record: Record) -> Bool {
+  is_typed_for(@formula, record, @kind)
+}
 
 pub data Mismatch { message: Text }
 
@@ -16,6 +21,12 @@ pub fn call(name: Str, arguments: [Typed]) -> Typed fails Mismatch {
   claim if succeeds {
     every record: Record, column: Column {
       acts_as_described(name, arguments, result.formula, record, column)
+    }
+  }
+
+  claim if succeeds {
+    every record: Record {
+      if every each in arguments { each.is_right_for(record) } { result.is_right_for(record) }
     }
   }
 
@@ -97,6 +108,12 @@ fn common_kind(name: Str, a: Typed, b: Typed) -> Kind? {
 }
 
 fn apply(operation: Operation, arguments: [Typed]) -> Typed {
+  claim if succeeds {
+    every record: Record {
+      if every each in arguments { each.is_right_for(record) } { result.is_right_for(record) }
+    }
+  }
+
   // Working out constants early changes neither the result nor what's read.
   spec plain = Formula.apply(operation, arguments.map(each => each.formula))
   claim if succeeds {
