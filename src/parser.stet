@@ -11,6 +11,7 @@ pub data Scope { schema: Schema, today: Date }
 
 // Returns a formula whose result is always of the `wanted` type, or blank.
 pub fn parse(source: Str, scope: Scope, wanted: Kind) -> Formula fails ParseError {
+  claim never panics except ["deep recursion"]
   claim if succeeds { is_typed(result, scope.schema, wanted) }
 
   var input = scan.new(source)
@@ -26,7 +27,8 @@ pub fn parse(source: Str, scope: Scope, wanted: Kind) -> Formula fails ParseErro
   typed.formula
 }
 
-type Level = infix(List<Text>) | prefix(Text)
+type Operator = Text where not it.is_empty()
+type Level = infix(List<Operator>) | prefix(Operator)
 
 // From the loosest to the tightest. An operator comes before any other that it starts with.
 const levels: List<Level> = [
@@ -65,7 +67,7 @@ fn read_level(edit input: Scanner, scope: Scope, level: Size) -> Typed {
 }
 
 // Returns where the operator was, if it came next.
-fn eat_operator(edit input: Scanner, operator: Str) -> Size? {
+fn eat_operator(edit input: Scanner, operator: Operator) -> Size? {
   _ = input.skip_to_token()
   at = input.offset()
   is_word = operator[0].is_letter()
@@ -73,7 +75,7 @@ fn eat_operator(edit input: Scanner, operator: Str) -> Size? {
   if found { at } else { none }
 }
 
-fn eat_any_operator(edit input: Scanner, operators: [Text]) -> (Size, Text)? {
+fn eat_any_operator(edit input: Scanner, operators: [Operator]) -> (Size, Text)? {
   for operator in operators {
     if eat_operator(edit input, operator) is some(at) { return (at, operator) }
   }
