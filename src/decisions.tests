@@ -68,7 +68,7 @@ fn record_of(row: [Int; 3]) -> Record {
 
 fn save(edit state: State, example: Example, selected: Selection) {
   id = "{state.edits.size()}"
-  for (record_id, preview) in selected.rows { state.previews.insert((id, record_id), preview) }
+  for record_id, preview in selected.rows { state.previews.insert((id, record_id), preview) }
   state.edits.insert(id, MassEdit {
     recipe: example.recipe(),
     submitted: stamp,

@@ -72,8 +72,8 @@ fn save_preview(
   refresh_of: Text? = none,
 ) -> Text {
   id = tx.new_id()
-  for (record_id, preview) in selected.rows { state.previews.insert((id, record_id), preview) }
-  ready = selected.rows.count(row => row.1 is :ready(_))
+  for record_id, preview in selected.rows { state.previews.insert((id, record_id), preview) }
+  ready = selected.rows.count((_, preview) => preview is :ready(_))
   failed = selected.rows.size - ready
   state.edits.insert(id, MassEdit { recipe, submitted: stamp(tx), ready, failed, refresh_of })
   id

@@ -14,8 +14,12 @@ import ./value { Kind, Value }
 // The bytes are half of what a change may write, which leaves room for records to grow in between.
 pub data Limits { rows: Size = 20_000, bytes: Size = 32 << 20 }
 
+// An edit that has been previewed, and isn't saved yet. Only this module can make one.
 pub type Selection {
-  pub readonly rows: List<(Text, Preview)> = [],  // by the record's id
+  pub readonly recipe: Recipe,
+  pub readonly program: Program,
+  pub readonly refresh_of: Text? = none,
+  pub readonly rows: Map<Text, Preview> = Map(),  // by the record's id
   bytes: Int = 0,
   limits: Limits,
 }
@@ -26,10 +30,27 @@ pub fn of_table(
   today: Date,
   limits: Limits = Limits {},
 ) -> Selection {
-  program = compile(state, recipe, today)
-  var selection = Selection { limits }
+  claim if succeeds {
+    result.is_for(state, recipe, today) and result.refresh_of is none
+  }
+
+  claim if succeeds {
+    every id: Text {
+      result.is_right_about(id, state.records.row((recipe.table_name, id)))
+    }
+  }
+
+  var selection = Selection { recipe, program: compile(state, recipe, today), limits }
   for row in state.records.all().under(recipe.table_name) {
-    selection.consider(program, row.key().1, row.value())
+    invariant every id: Text {
+      if _rest.rows_left().has((recipe.table_name, id)) {
+        not selection.rows.has(id)
+      } else {
+        selection.is_right_about(id, state.records.row((recipe.table_name, id)))
+      }
+    }
+
+    selection.consider(row.key().1, row.value())
   }
 
   selection
@@ -38,29 +59,80 @@ pub fn of_table(
 // Previews again the rows that an edit set aside. One that has been deleted, or that the filter no
 // longer selects, is left out.
 pub fn of_set_aside(state: State, id: Str, today: Date) -> Selection {
+  claim if succeeds {
+    state.edits.row(id) is some(earlier)
+      and result.is_for(state, earlier.recipe, today)
+      and result.refresh_of == id
+  }
+
+  claim if succeeds {
+    every record_id: Text {
+      if state.conflicts.row((id, record_id)) is none {
+        not result.rows.has(record_id)
+      } else {
+        result.is_right_about(record_id, state.records.row((result.recipe.table_name, record_id)))
+      }
+    }
+  }
+
   recipe = state.mass_edit(id).recipe
   if state.conflicts.count_under(id) == 0 {
     fail error.conflict("the edit has set no rows aside", code: "nothing_set_aside")
   }
 
   program = compile(state, recipe, today)
-  var selection = Selection { limits: Limits {} }
-  for (_, record_id) in state.conflicts.keys_in(:under(id)) {
+  var selection = Selection { recipe, program, refresh_of: id, limits: Limits {} }
+  keys = state.conflicts.keys_in(:under(id))
+  for done, (_, record_id) in keys {
+    invariant every each: Text {
+      if keys[..done].has((id, each)) {
+        selection.is_right_about(each, state.records.row((recipe.table_name, each)))
+      } else {
+        not selection.rows.has(each)
+      }
+    }
+
     record = state.records.get((recipe.table_name, record_id)) else continue
-    selection.consider(program, record_id, record)
+    selection.consider(record_id, record)
   }
 
   selection
 }
 
-fn Selection.consider(edit self, program: Program, id: Str, record: Record) {
-  preview = program.preview(record) else return
+// Whether its row for this id is the record's preview. It has none if there's no such record, or
+// the filter leaves it out.
+pub spec fn Selection.is_right_about(self, id: Text, stored: Record?) -> Bool {
+  record = stored else return not @rows.has(id)
+  @program.schema.allows(record) and @rows.get(id) == @program.preview(record)
+}
+
+// Whether its program is this recipe's own formulas, each assigned to the field that it names.
+spec fn Selection.is_for(self, state: State, recipe: Recipe, today: Date) -> Bool {
+  @recipe == recipe and is_compiled(@program, state, recipe, today)
+}
+
+spec fn is_compiled(program: Program, state: State, recipe: Recipe, today: Date) -> Bool {
+  scope = Scope { schema: program.schema, today }
+  state.tables.row(recipe.table_name) == program.schema
+    and parser.parse(recipe.filter, scope, :boolean) returns filter
+    and filter == program.filter
+    and program.assignments.size == recipe.assignments.size
+    and every at, (name, source) in recipe.assignments {
+      program.schema.fields.get(program.assignments[at].column) is some(field)
+        and field.name == name
+        and parser.parse(source, scope, field.kind) returns formula
+        and formula == program.assignments[at].formula
+    }
+}
+
+fn Selection.consider(edit self, id: Str, record: Record) {
+  preview = @program.preview(record) else return
   @bytes += record.values.sum(value => value_bytes(value)) + preview_bytes(preview)
   if @rows.size == @limits.rows or @bytes > @limits.bytes {
     fail error.new(422, "the filter selects too much for one edit", code: "too_large")
   }
 
-  @rows.push((id, preview))
+  @rows[id] = preview
 }
 
 // These are a little over what the store writes.
@@ -80,6 +152,8 @@ fn value_bytes(value: Value) -> Int {
 }
 
 fn compile(state: State, recipe: Recipe, today: Date) -> Program {
+  claim if succeeds { is_compiled(result, state, recipe, today) }
+
   schema =
     state.tables.get(recipe.table_name) else fail failures.bad_field("table", "isn't a table")
   scope = Scope { schema, today }

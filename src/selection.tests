@@ -22,7 +22,7 @@ fn select(limits: Limits) -> Selection {
 }
 
 test "a selection that's too large is refused, and never cut short" {
-  expect select(Limits { rows: 3, bytes: 11_000 }).rows.map(row => row.0) == ["0", "1", "2"]
+  expect select(Limits { rows: 3, bytes: 11_000 }).rows.keys() == ["0", "1", "2"]
   expect select(each(Limits { rows: 2 }, Limits { bytes: 9_000 })) fails error.Error {
     status: 422,
     ..,
