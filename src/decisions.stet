@@ -1,9 +1,65 @@
-// What happens to the stored data when an edit is decided, or deleted.
+// What happens to the stored data when an edit is submitted, decided or deleted.
 import error
 import ./access { Role }
 import ./mass_edit { MassEdit, Stamp }
 import ./plan { is_result_of }
+import ./selection { Selection }
 import ./state { State }
+
+// Saves a preview as a pending edit, under a new id.
+pub fn submit(edit state: State, id: Str, selected: Selection, by: Stamp) {
+  claim succeeds == may_submit(old state, selected)
+  claim if succeeds {
+    state.edits.row(id) is some(saved)
+      and saved.status is :pending
+      and saved.recipe == selected.recipe
+      and saved.refresh_of == selected.refresh_of
+      and saved.ready == selected.rows.values().count(preview => preview is :ready(_))
+      and saved.failed == selected.rows.values().count(preview => preview is :failed(_))
+  }
+
+  claim if succeeds { has_rows_of(state, id, selected) }
+  claim if succeeds and selected.refresh_of is some(earlier_id) {
+    state.edits.row(earlier_id) is some(earlier) and earlier.refreshed_as == id
+  }
+
+  if state.previews.count_under(id) != 0 { panic("a new id has no rows") }
+  if selected.refresh_of is some(earlier_id) { mark_refreshed(edit state, earlier_id, id) }
+
+  for record_id, preview in selected.rows { state.previews.insert((id, record_id), preview) }
+  ready = selected.rows.count((_, preview) => preview is :ready(_))
+  state.edits.insert(id, MassEdit {
+    recipe: selected.recipe,
+    submitted: by,
+    ready,
+    failed: selected.rows.size - ready,
+    refresh_of: selected.refresh_of,
+  })
+}
+
+spec fn may_submit(state: State, selected: Selection) -> Bool {
+  earlier_id = selected.refresh_of else return true
+  state.edits.row(earlier_id) is some(earlier) and earlier.refreshed_as is none
+}
+
+// Whether the edit's stored rows are the selection's, with none added or left out.
+spec fn has_rows_of(state: State, id: Text, selected: Selection) -> Bool {
+  every record_id: Text {
+    state.previews.row((id, record_id)) == selected.rows.get(record_id)
+  }
+}
+
+// An edit is refreshed only once. With two fresh previews of a row, the second would be set aside
+// by the first, and refreshing that would apply the formula to the row twice.
+fn mark_refreshed(edit state: State, id: Str, fresh_id: Str) {
+  earlier = state.mass_edit(id)
+  if earlier.status is not :accepted(_) { panic("only an accepted edit has rows set aside") }
+  if earlier.refreshed_as is not none {
+    fail error.conflict("its rows already have a fresh preview", code: "already_refreshed")
+  }
+
+  state.edits.put(id, MassEdit { ..earlier, refreshed_as: fresh_id })
+}
 
 // Writes each ready row whose preview still stands, and sets the other ready rows aside.
 pub fn accept(edit state: State, id: Str, by: Stamp) {

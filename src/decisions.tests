@@ -4,7 +4,6 @@
 import time { Date }
 import ./mass_edit { Recipe }
 import ./schema { Field, Record, Schema }
-import ./selection { Selection }
 import ./value { Value }
 
 type Small = Int where 0 <= it <= 2
@@ -40,6 +39,7 @@ data ModelEdit {
   example: Example,
   copies: Map<Int, [Int; 3]>,
   is_accepted: Bool = false,
+  is_refreshed: Bool = false,
   set_aside: List<Int> = [],
 }
 
@@ -66,15 +66,8 @@ fn record_of(row: [Int; 3]) -> Record {
   Record { values: row.map(number => Value.number(value.Wide(number))) }
 }
 
-fn save(edit state: State, example: Example, selected: Selection) {
-  id = "{state.edits.size()}"
-  for record_id, preview in selected.rows { state.previews.insert((id, record_id), preview) }
-  state.edits.insert(id, MassEdit {
-    recipe: example.recipe(),
-    submitted: stamp,
-    ready: 0,
-    failed: 0,
-  })
+fn save(edit state: State, selected: Selection) {
+  submit(edit state, "{state.edits.size()}", selected, stamp)
 }
 
 // `accept` and `refresh` count back from the newest edit.
@@ -110,7 +103,7 @@ test "any history of changes and edits agrees with a plain model" (
       }
       :submit(example) => {
         model.edits.push(ModelEdit { example, copies: model.rows })
-        save(edit state, example, selection.of_table(state, example.recipe(), today))
+        save(edit state, selection.of_table(state, example.recipe(), today))
       }
       :accept(back) => {
         at = Size.of(model.edits.size - 1 - back) else continue
@@ -128,10 +121,17 @@ test "any history of changes and edits agrees with a plain model" (
         at = Size.of(model.edits.size - 1 - back) else continue
         ModelEdit { example, set_aside, .. } = copy model.edits[at]
         if set_aside.is_empty() { continue }
+        selected = selection.of_set_aside(state, "{at}", today)
+        if model.edits[at].is_refreshed {
+          expect save(edit state, selected) fails error.Error { status: 409, .. }
+          continue
+        }
+
+        model.edits[at].is_refreshed = true
         var copies = copy model.rows
         copies.retain((id, _) => set_aside.has(id))
         model.edits.push(ModelEdit { example, copies })
-        save(edit state, example, selection.of_set_aside(state, "{at}", today))
+        save(edit state, selected)
       }
     }
 

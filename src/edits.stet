@@ -1,5 +1,4 @@
 // The routes for mass edits.
-import error
 import json { Json }
 import time
 import server/http { Created, Reply, Request, Response }
@@ -8,10 +7,10 @@ import server/verbs { Verbs }
 import ./access { Analyst, Manager, Role }
 import ./decisions
 import ./edit_views { EditView, RowStatus }
-import ./mass_edit { MassEdit, Recipe, Stamp }
+import ./mass_edit { Recipe, Stamp }
 import ./paging { PageSize, Wanted }
 import ./selection { Selection }
-import ./state { State, database }
+import ./state { database }
 
 pub fn add_routes(edit router: http.Router<Text>) {
   router.read("GET /edits", list)
@@ -39,44 +38,21 @@ fn submit(analyst: Analyst, request: Request, new: NewEdit) -> Response {
   recipe = Recipe { table_name: new.table_name, filter: new.filter, assignments }
   today = time.date(Clock.now())
   selected = database.read(request, state => selection.of_table(state, recipe, today))
-  database.write(request, analyst.caller, (state, tx) => {
-    id = save_preview(edit state, edit tx, recipe, selected)
-    Created(edit_views.of_edit(state, id)).respond()
-  })
+  save(analyst, request, selected)
 }
 
-// An edit is refreshed only once. With two fresh previews of a row, the second would be set aside
-// by the first, and refreshing that would apply the formula to the row twice.
 fn refresh(analyst: Analyst, request: Request, id: Str) -> Response {
   today = time.date(Clock.now())
   selected = database.read(request, state => selection.of_set_aside(state, id, today))
-  database.write(request, analyst.caller, (state, tx) => {
-    earlier = state.mass_edit(id)
-    if earlier.status is not :accepted(_) { panic("only an accepted edit has rows set aside") }
-    if earlier.refreshed_as is not none {
-      fail error.conflict("its rows already have a fresh preview", code: "already_refreshed")
-    }
-
-    fresh_id = save_preview(edit state, edit tx, earlier.recipe, selected, refresh_of: id)
-    state.edits.put(id, MassEdit { ..earlier, refreshed_as: fresh_id })
-    Created(edit_views.of_edit(state, fresh_id)).respond()
-  })
+  save(analyst, request, selected)
 }
 
-// Returns the new edit's id.
-fn save_preview(
-  edit state: State,
-  edit tx: Tx,
-  recipe: Recipe,
-  selected: Selection,
-  refresh_of: Text? = none,
-) -> Text {
-  id = tx.new_id()
-  for record_id, preview in selected.rows { state.previews.insert((id, record_id), preview) }
-  ready = selected.rows.count((_, preview) => preview is :ready(_))
-  failed = selected.rows.size - ready
-  state.edits.insert(id, MassEdit { recipe, submitted: stamp(tx), ready, failed, refresh_of })
-  id
+fn save(analyst: Analyst, request: Request, selected: Selection) -> Response {
+  database.write(request, analyst.caller, (state, tx) => {
+    id = tx.new_id()
+    decisions.submit(edit state, id, selected, stamp(tx))
+    Created(edit_views.of_edit(state, id)).respond()
+  })
 }
 
 fn accept(manager: Manager, request: Request, id: Str) -> Response {
