@@ -19,14 +19,24 @@ pub fn submit(edit state: State, id: Str, selected: Selection, by: Stamp) {
   }
 
   claim if succeeds { has_rows_of(state, id, selected) }
+  claim if succeeds and (old state).is_valid() { state.is_valid() }
   claim if succeeds and selected.refresh_of is some(earlier_id) {
     state.edits.row(earlier_id) is some(earlier) and earlier.refreshed_as == id
   }
 
+  state.confirm_schema(selected.recipe.table_name, selected.program.schema)
   if state.previews.count_under(id) != 0 { panic("a new id has no rows") }
   if selected.refresh_of is some(earlier_id) { mark_refreshed(edit state, earlier_id, id) }
 
-  for record_id, preview in selected.rows { state.previews.insert((id, record_id), preview) }
+  for record_id, preview in selected.rows {
+    invariant every other: Text, each: Text {
+      other == id or state.previews.row((other, each)) == (old state).previews.row((other, each))
+    }
+
+    state.previews.insert((id, record_id), preview)
+  }
+
+  prove has_rows_of(state, id, selected)
   ready = selected.rows.count((_, preview) => preview is :ready(_))
   state.edits.insert(id, MassEdit {
     recipe: selected.recipe,

@@ -2,12 +2,13 @@
 import error
 import json { Json }
 import server/http { Created, Reply, Request, Response }
+import server/saved_state { Tx }
 import server/verbs { Verbs }
 import ./access { Analyst }
 import ./failures
 import ./paging { Wanted }
 import ./schema { Cell, Record, Schema }
-import ./state { database }
+import ./state { State, database }
 import ./value { Value }
 
 pub fn add_routes(edit router: http.Router<Text>) {
@@ -23,8 +24,20 @@ pub fn add_routes(edit router: http.Router<Text>) {
 // Values by the names of their fields.
 type SentValues = Map<Text, json.RawJson>
 
-// `path` says where the values are in the request.
+// Returns the record with these values in it. `path` says where they are in the request.
+fn with_sent(schema: Schema, record: Record, sent: SentValues, path: Str) -> Record {
+  claim if succeeds and schema.allows(record) { schema.allows(result) }
+
+  record.with_cells(read_cells(schema, sent, path))
+}
+
 fn read_cells(schema: Schema, sent: SentValues, path: Str) -> List<Cell> {
+  claim if succeeds {
+    every cell in result {
+      schema.fields.get(cell.column) is some(field) and cell.value.fits(field.kind)
+    }
+  }
+
   sent.map((name, raw) => {
     column = schema.column(name) else fail failures.bad_field("{path}.{name}", "isn't a field")
     kind = schema.fields[column].kind
@@ -46,24 +59,39 @@ type Batch = List<SentValues> where it.size <= 10_000, "must have at most 10,000
 data NewRecords is Json { records: Batch }
 data Added is Json { ids: List<Text> }
 
-fn add(analyst: Analyst, request: Request, name: Str, new: NewRecords) -> Response {
-  // A table's fields never change, so the records can be checked before other writers have to wait.
-  schema = database.state().schema(name)
+type CheckedBatch { schema: Schema, records: List<Record> }
+  claim every record in @records { @schema.allows(record) }
+
+fn check_batch(schema: Schema, batch: Batch) -> CheckedBatch {
   var records = List<Record>()
-  for index, sent in new.records {
-    records.push(schema.blank_record().with_cells(read_cells(schema, sent, "records[{index}]")))
+  for index, sent in batch {
+    invariant every record in records { schema.allows(record) }
+
+    records.push(with_sent(schema, schema.blank_record(), sent, "records[{index}]"))
   }
 
-  database.write(request, analyst.caller, (state, tx) => {
-    var ids = List<Text>()
-    for record in records {
-      id = tx.new_id()
-      state.records.insert((name, id), record)
-      ids.push(id)
-    }
+  CheckedBatch { schema, records }
+}
 
-    Created(Added { ids }).respond()
+fn add(analyst: Analyst, request: Request, name: Str, new: NewRecords) -> Response {
+  // A table's fields never change, so the records can be checked before other writers have to wait.
+  checked = check_batch(database.state().schema(name), new.records)
+  database.write(request, analyst.caller, (state, tx) => {
+    Created(Added { ids: insert_batch(edit state, edit tx, name, checked) }).respond()
   })
+}
+
+// Returns the new records' ids.
+fn insert_batch(edit state: State, edit tx: Tx, name: Str, checked: CheckedBatch) -> List<Text> {
+  state.confirm_schema(name, checked.schema)
+  var ids = List<Text>()
+  for record in checked.records {
+    id = tx.new_id()
+    state.records.insert((name, id), record)
+    ids.push(id)
+  }
+
+  ids
 }
 
 fn list(_: Analyst, request: Request, name: Str, wanted: Wanted) -> Response {
@@ -85,7 +113,7 @@ fn change(analyst: Analyst, request: Request, name: Str, id: Str, changes: Chang
   database.write(request, analyst.caller, (state, _) => {
     schema = state.schema(name)
     record = error.found(state.records.get((name, id)))
-    changed = record.with_cells(read_cells(schema, changes.values, "values"))
+    changed = with_sent(schema, record, changes.values, "values")
     state.records.put((name, id), changed)
     http.json_of(200, view_of(schema, id, changed))
   })

@@ -47,7 +47,9 @@ pub fn Record.cells(self, columns: [Column]) -> List<Cell> {
 pub fn Record.with_cells(self, cells: [Cell]) -> Record {
   claim result.values.size == @values.size
   claim every column in 0..@values.size {
-    result.values[column] == @values[column] or any cell in cells { cell.column == column }
+    result.values[column] == @values[column] or any cell in cells {
+      cell.column == column and cell.value == result.values[column]
+    }
   }
 
   claim every i in 0..cells.size {

@@ -23,6 +23,7 @@ pub type Selection {
   bytes: Int = 0,
   limits: Limits,
 }
+  claim every _, preview in @rows { preview.fits(@program.schema) }
 
 pub fn of_table(
   state: State,

@@ -25,6 +25,12 @@ pub fn State.schema(self, name: Str) -> Schema {
   @tables.get(name) else fail error.not_found("there's no such table")
 }
 
+// For a change that saves what was checked against an earlier snapshot's schema. The rules keep a
+// table's fields fixed, but a proof about one change can't look back that far.
+pub fn State.confirm_schema(self, name: Str, schema: Schema) {
+  if @tables.get(name) != schema { panic("a table's fields never change") }
+}
+
 pub fn State.mass_edit(self, id: Str) -> MassEdit {
   @edits.get(id) else fail error.not_found("there's no such edit")
 }
@@ -121,8 +127,32 @@ pub State is saved_state.Stored {
       only_accepting_writes,
     )
     proved require kept_only_accepting_writes
+
+    // Accepting copies values from a preview, so `records_fit` rests on what was saved earlier.
+    if not tx.skips_proof {
+      proved require if before.is_valid() { after.is_valid() }
+      proved require if before.is_valid() { records_fit }
+    }
   }
 }
+
+// Whether every record fits its table, and so does every value that a preview would write.
+pub spec fn State.is_valid(self) -> Bool {
+  (every name: Text, id: Text {
+    if @records.row((name, id)) is some(record) {
+      @tables.row(name) is some(schema) and schema.allows(record)
+    }
+  })
+    and every id: Text, record_id: Text {
+      if @previews.row((id, record_id)) is some(preview) {
+        @edits.row(id) is some(owner)
+          and @tables.row(owner.recipe.table_name) is some(schema)
+          and preview.fits(schema)
+      }
+    }
+}
+
+pub proof fn new_state_is_valid() { claim State {}.is_valid() }
 
 fn is_next_step(was: MassEdit, new: MassEdit) -> Bool {
   match was.status {
