@@ -1,8 +1,10 @@
 // What happens to the stored data when an edit is submitted, decided or deleted.
 import error
 import ./access { Role }
+import ./formula { meaning }
 import ./mass_edit { MassEdit, Stamp }
-import ./plan { is_result_of }
+import ./plan { Program, is_result_of }
+import ./schema { Column, Record }
 import ./selection { Selection }
 import ./state { State }
 
@@ -132,6 +134,63 @@ spec fn is_settled(
   } else {
     now == was and conflict is some(reason) and plan.is_explained_by(reason, was)
   }
+}
+
+// Joins the claims above into the spec's rules, for one record from its preview to the accept.
+// `previewed` is the record that the selection saw, or none if it saw none with this id. Anything
+// may happen to the records between then and `before`, which is the data just before the accept.
+pub proof fn from_preview_to_accept(
+  selected: Selection,
+  previewed: Record?,
+  before: State,
+  after: State,
+  id: Text,
+  record_id: Text,
+) {
+  spec table_name = selected.recipe.table_name
+
+  // `of_table` and `of_set_aside` claim the first. `submit` claims the second, which stays true
+  // since a preview never changes. `accept` claims the third.
+  require selected.is_right_about(record_id, previewed)
+  require has_rows_of(before, id, selected)
+  require is_settled(before, after, id, table_name, record_id)
+
+  spec program = selected.program
+  spec was = before.records.row((table_name, record_id))
+  spec now = after.records.row((table_name, record_id))
+  spec conflict = after.conflicts.row((id, record_id))
+  spec has_no_new_conflict = conflict == before.conflicts.row((id, record_id))
+  claim if previewed is some(earlier) and program.is_ready_for(earlier) {
+    if was is some(record) and has_same_inputs(program, earlier, record) {
+      now is some(written)
+        and is_edited_from(written, record, program, earlier)
+        and is_edited_from(written, record, program, record)
+        and has_no_new_conflict
+    } else {
+      now == was and conflict is not none
+    }
+  } else {
+    now == was and has_no_new_conflict
+  }
+}
+
+spec fn has_same_inputs(program: Program, earlier: Record, record: Record) -> Bool {
+  every column: Column {
+    if program.relies_on(earlier, column) {
+      record.values.get(column) == earlier.values.get(column)
+    }
+  }
+}
+
+// Whether `written` is `record`, with each assigned field set to its formula's result for `inputs`.
+spec fn is_edited_from(written: Record, record: Record, program: Program, inputs: Record) -> Bool {
+  (every each in program.assignments {
+    written.values.get(each.column) == meaning(each.formula, inputs)
+  })
+    and every column: Column {
+      written.values.get(column) == record.values.get(column)
+        or any each in program.assignments { each.column == column }
+    }
 }
 
 pub fn reject(edit state: State, id: Str, by: Stamp, role: Role) {

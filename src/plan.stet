@@ -45,9 +45,7 @@ pub fn Program.preview(self, record: Record) -> Preview? {
   claim never panics except ["deep recursion"]
   claim if result is some(preview) { preview.fits(@schema) }
   claim (result is none) == (meaning(@filter, record) is some(:boolean(false)))
-  claim (result is some(:ready(_)))
-    == (meaning(@filter, record) is some(:boolean(true))
-      and every each in @assignments { meaning(each.formula, record) is not none })
+  claim (result is some(:ready(_))) == @is_ready_for(record)
 
   // The plan holds exactly the fields that matter, as they are in this record.
   claim if result is some(:ready(plan)) {
@@ -157,6 +155,12 @@ spec fn lists_reads(reads: [Column], formula: Formula, record: Record) -> Bool {
 
 spec fn Assignment.touches(self, record: Record, column: Column) -> Bool {
   column == @column or looks_at(@formula, record, column)
+}
+
+// Whether the filter selects this record, and every formula has a result for it.
+pub spec fn Program.is_ready_for(self, record: Record) -> Bool {
+  meaning(@filter, record) is some(:boolean(true))
+    and every each in @assignments { meaning(each.formula, record) is not none }
 }
 
 // Whether the filter or a formula uses that field for this record, or it's being written.

@@ -104,7 +104,9 @@ pub fn of_set_aside(state: State, id: Str, today: Date) -> Selection {
 // the filter leaves it out.
 pub spec fn Selection.is_right_about(self, id: Text, stored: Record?) -> Bool {
   record = stored else return not @rows.has(id)
-  @program.schema.allows(record) and @rows.get(id) == @program.preview(record)
+  @program.schema.allows(record)
+    and @program.preview(record) returns _
+    and @rows.get(id) == @program.preview(record)
 }
 
 // Whether its program is this recipe's own formulas, each assigned to the field that it names.
