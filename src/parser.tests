@@ -1,3 +1,6 @@
+import json
+import random
+import ./model { Slot, Sort }
 import ./schema { Column, Field, Record }
 import ./value { Number, Value }
 import ./operations
@@ -170,3 +173,33 @@ test "a formula is accepted only for its own type, and gives that type" (
 }
 
 test "no text makes the parser panic" (source: Text) { _ = refusal(source) }
+
+fn kind_of(sort: Sort) -> Kind {
+  Kind.from_name(sort.name) else panic("they have the same names")
+}
+
+test "a formula's text gives the result and the reads that a plain model does" (seed: u64) {
+  schema = Schema {
+    fields: Slot.all.map(slot => Field { name: slot.name, kind: kind_of(slot.sort) }),
+  }
+
+  var rng = random.new(seed)
+  for _ in 0..25 {
+    sort = model.pick(edit rng, Sort.all)
+    (term, row) = (model.any_term(edit rng, sort, 4), model.any_row(edit rng))
+    var expected_reads = Set<Text>(), reads = List<Column>()
+    expected = term.work_out(row, scope.today, edit expected_reads).tree().json() catch e { e.code }
+
+    source = term.source()
+    values = schema.fields.map(field => {
+      sent = json.decode<json.RawJson>(row[field.name].tree().json())
+      Value.from_json(sent, field.kind) else panic("it fits its field")
+    })
+
+    formula = parse(source, Scope { ..scope, schema }, kind_of(sort))
+    given = formula.evaluate(Record { values }, edit reads).to_json().json() catch e { e.name }
+    expect (source, given) == (source, expected)
+    expect (source, Set.of(reads.map(column => schema.fields[column].name)))
+      == (source, expected_reads)
+  }
+}
