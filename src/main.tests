@@ -1,11 +1,15 @@
 // These tests run the real server on a simulated network, disk and clock.
-import json
+import json { Json }
+import random { Rng }
 import tasks
+import time
 import server/access_test { Customer }
 import server/request_search
 import server/scenarios {
   Reply, TestClient, anonymous, as_user, day, kill, power_loss, start, wait,
 }
+import ./model { Slot, pick }
+import ./model_edits { ModelEdit, Rows, ShownRow, shown_values }
 
 fn with_server(scenario: fn()) {
   scenarios.run(main, settings: ["ADMIN_NAME=root", "ADMIN_PASSWORD=a long password"], scenario)
@@ -430,6 +434,160 @@ test "a preview and what it read survive a power loss" with scenarios {
     expect ann.get("/edits/{id}/rows").body == rows
     _ = accept(mia, id)
     expect due_dates(ann)[..2] == ["2027-03-10", "2027-04-02"]
+  })
+}
+
+// Takes each step on the server and in a plain model. The tables t and t2 have the same fields, so
+// an edit that strayed into the other one would be noticed.
+type History {
+  client: TestClient,
+  rng: Rng,
+  records: Map<Text, Rows> = Map.of_pairs([("t", Rows()), ("t2", Rows())]),
+  edits: List<(Text, ModelEdit)> = [],  // each with its table
+}
+
+type Step = add | change | remove | submit | accept | reject | refresh | forget | crash | next_day
+
+// Most steps are those that make conflicts and settle them.
+const usual_steps: List<Step> = [:submit, :submit, :change, :change, :accept, :accept, :refresh]
+
+fn History.any_table(edit self) -> Text {
+  if @rng.below(6) == 0 { "t2" } else { "t" }
+}
+
+fn History.add(edit self, name: Str) {
+  row = model.any_row(edit @rng)
+  body = json.object().put("records", [shown_values(row, row.keys())]).finish()
+  @records[name][@client.post("/tables/{name}/records", body).text_at("ids.0")] = row
+}
+
+fn History.take_step(edit self, step: Step) {
+  name = @any_table()
+  match step {
+    :add => @add(name)
+    :change | :remove => {
+      if @records[name].is_empty() { return }
+      id = pick(edit @rng, @records[name].keys())
+      path = "/tables/{name}/records/{id}"
+      if step is :remove {
+        @records[name].retain((other, _) => other != id)
+        expect @client.delete(path).status() == 204
+      } else {
+        slot = pick(edit @rng, Slot.all)
+        @records[name][id][slot.name] = model.any_held(edit @rng, slot.sort)
+        body = json.object().put("values", shown_values(@records[name][id], [slot.name])).finish()
+        expect @client.patch(path, body).status() == 200
+      }
+    }
+    :submit => {
+      formulas = model_edits.any_formulas(edit @rng)
+      set = formulas.set.map(((field, term)) => (field, term.source()))
+      id = submit(@client, formulas.filter.source(), set, name).text_at("id")
+      rows = formulas.preview(@records[name], time.date(Clock.now()))
+      @edits.push((name, ModelEdit { id, formulas, rows }))
+    }
+    :accept | :reject | :refresh | :forget => if @edit_for(step) is some(at) { @act_on(at, step) }
+    :crash => {
+      kill()
+      start([])
+    }
+    :next_day => wait(day)
+  }
+}
+
+// Usually picks an edit that's ready for the step, and otherwise any, which may be refused.
+fn History.edit_for(edit self, step: Step) -> Size? {
+  if @edits.is_empty() { return none }
+  anywhere = List.filled_by(@edits.size, at => at)
+  ready = anywhere.filter(at => refusal_of(step, @edits[at].1) is none)
+  pick(edit @rng, if ready.is_empty() or @rng.below(5) == 0 { anywhere } else { ready })
+}
+
+fn refusal_of(step: Step, target: ModelEdit) -> Text? {
+  match step {
+    :accept | :reject if target.status != "pending" => "already_decided"
+    :refresh if target.ids_with("set_aside").is_empty() => "nothing_set_aside"
+    :refresh if target.is_refreshed => "already_refreshed"
+    :forget if target.status == "pending" => "still_pending"
+    else => none
+  }
+}
+
+fn History.act_on(edit self, at: Size, step: Step) {
+  (name, target) = copy @edits[at]
+  path = "/edits/{target.id}"
+  reply = if step is :forget {
+    @client.delete(path)
+  } else {
+    @client.post("{path}/{step.name}", "")
+  }
+
+  if refusal_of(step, target) is some(code) {
+    expect reply.status() == 409 and reply.text_at("error") == code
+    return
+  }
+
+  match step {
+    :accept => @edits[at].1.accept(edit @records[name])
+    :reject => @edits[at].1.reject()
+    :refresh => {
+      @edits[at].1.is_refreshed = true
+      var aside = copy @records[name]
+      aside.retain((id, _) => target.ids_with("set_aside").has(id))
+      rows = target.formulas.preview(aside, time.date(Clock.now()))
+      @edits.push((name, ModelEdit { id: reply.text_at("id"), formulas: target.formulas, rows }))
+    }
+    else => {
+      _ = @edits.remove(at)
+      expect reply.status() == 204 and @client.get(path).status() == 404
+    }
+  }
+}
+
+data ShownRecord is Json { id: Text, values: Map<Text, json.Tree> }
+data ShownEdit is Json { id: Text, status: Text, rows: Map<Text, Int> }
+
+fn History.items<T: Json + Owned>(self, path: Str) -> List<T> {
+  json.decode<List<T>>(@client.get(path).json_at("items"))
+}
+
+const row_statuses: List<Text> = ["ready", "failed", "written", "set_aside", "discarded"]
+
+fn History.compare_records_and_counts(self) {
+  for name, rows in @records {
+    expect @items<ShownRecord>("/tables/{name}/records")
+      == rows.map((id, row) => ShownRecord { id, values: shown_values(row, row.keys()) })
+  }
+
+  expect @items<ShownEdit>("/edits").reversed() == @edits.map(((_, each)) => {
+    rows = Map.of(row_statuses, status => (status, Int(each.ids_with(status).size)))
+    ShownEdit { id: each.id, status: each.status, rows }
+  })
+}
+
+fn History.compare_rows(self) {
+  for (_, each) in @edits {
+    expect @items<ShownRow>("/edits/{each.id}/rows") == each.rows.map(row => row.shown)
+  }
+}
+
+test "any history of requests agrees with a plain model" (seed: u64) with scenarios {
+  set_time_limit(5m)
+  with_team((_, mia) => {
+    var history = History { client: mia, rng: random.new(seed) }
+    fields = Map.of(Slot.all, slot => (slot.name, slot.sort.name))
+    for name in ["t", "t2"] {
+      made = mia.post("/tables", json.object().put("name", name).put("fields", fields).finish())
+      expect made.status() == 201
+      for _ in 0..4 { history.add(name) }
+    }
+
+    for done in 1..=40 {
+      steps = if history.rng.below(3) == 0 { Step.all[..] } else { usual_steps[..] }
+      history.take_step(pick(edit history.rng, steps))
+      history.compare_records_and_counts()
+      if done % 10 == 0 { history.compare_rows() }
+    }
   })
 }
 
