@@ -9,7 +9,7 @@ data Login is Json { name: Text, password: Text }
 data Session is Json { token: Text }
 data Added is Json { ids: List<Text> }
 data Counts is Json { ready: Int, written: Int, set_aside: Int }
-data Edit is Json { id: Text, rows: Counts }
+data Edit is Json { id: Text, status: Text, rows: Counts }
 data Ticket is Json { priority: Int, due: Text }
 data Record is Json { values: Ticket }
 
@@ -61,6 +61,53 @@ fn expect_due(api: web.Client, id: Str, due: Str) {
   }
 }
 
+data Page is Json { n: Int }
+data PageRecord is Json { values: Page }
+
+// Previews an edit of 70 small records, which then grow to about 1 MB each. Accepting it would
+// write over 64 MiB. One of its rows has a conflict too. Returns the edit's id and the records'.
+fn outgrown_edit(api: web.Client) -> (Text, List<Text>) {
+  texts = List.filled_by(99, at => "text_{at}")
+  var fields = Map.of(texts, name => (name, "text"))
+  fields["n"] = "number"
+  pages = json.object().put("name", "pages").put("fields", fields).finish()
+  if status_of(api, "POST", "/tables", pages) != 201 { panic("the table wasn't made") }
+
+  records = json.object().put("records", List.filled_by(70, n => Page { n })).finish()
+  ids = api.post_json<Added>("/tables/pages/records", records).ids
+  id = add_hundred(api, "true").id
+
+  full = json.object().put("values", Map.of(texts, name => (name, "a".repeat(10_000)))).finish()
+  for record_id in ids { change_page(api, record_id, full) }
+  change_page(api, ids[0], `{"values":{"n":-1}}`)
+  (id, ids)
+}
+
+fn add_hundred(api: web.Client, filter: Str) -> Edit {
+  set = json.object().put("n", "n + 100")
+  body = json.object().put("table", "pages").put("filter", filter).object("set", set).finish()
+  api.post_json<Edit>("/edits", body)
+}
+
+fn change_page(api: web.Client, id: Str, body: Str) {
+  if status_of(api, "PATCH", "/tables/pages/records/{id}", body) != 200 {
+    panic("a record wasn't changed")
+  }
+}
+
+fn expect_nothing_happened(api: web.Client, edit_id: Str, ids: [Text]) {
+  shown = api.get_json<Edit>("/edits/{edit_id}")
+  if shown.status != "pending" or shown.rows.ready != ids.size { panic("the edit isn't pending") }
+  if status_of(api, "POST", "/edits/{edit_id}/refresh", "\{}") != 409 {
+    panic("a row was set aside")
+  }
+
+  for at, id in ids {
+    n = api.get_json<PageRecord>("/tables/pages/records/{id}").values.n
+    if n != (if at == 0 { -1 } else { at }) { panic("a record was written") }
+  }
+}
+
 fn main() {
   url = settings.url("URL") else panic("URL isn't set")
   var api = web.Client { site: web.site(url), timeout: 60s }, server = start()
@@ -105,6 +152,22 @@ fn main() {
   huge = `{"values":{"priority":[` + "0,".repeat(4_000_000) + "0]}}"
   if status_of(api, "PATCH", "/tables/tickets/records/{ids[0]}", huge) != 400 {
     panic("the huge value wasn't refused")
+  }
+
+  // An accept that's too large writes nothing, in memory or on the disk.
+  (outgrown, page_ids) = outgrown_edit(api)
+  status = status_of(api, "POST", "/edits/{outgrown}/accept", "\{}")
+  if status != 413 { panic("the outgrown edit got {status}") }
+  expect_nothing_happened(api, outgrown, page_ids)
+  _ = exec.stop(server, :kill, 0s)
+  server = start()
+  expect_nothing_happened(api, outgrown, page_ids)
+
+  // It can still be rejected, and a smaller edit works.
+  _ = api.post_json<Edit>("/edits/{outgrown}/reject", "\{}")
+  smaller = add_hundred(api, "n < 30")
+  if api.post_json<Edit>("/edits/{smaller.id}/accept", "\{}").rows.written != 30 {
+    panic("the smaller edit wasn't written")
   }
 
   if exec.stop(server, :term, 10s) is not :exited(0) { panic("the server didn't stop cleanly") }
