@@ -84,6 +84,15 @@ test "a member's role applies from their next request" with scenarios {
   })
 }
 
+test "an admin can't change another admin's role" with scenarios {
+  with_server(() => {
+    root = log_in_admin()
+    other = add_person(root, "al", :admin)
+    expect root.put("/members/{other.id}/role", `{"role":"guest"}`).status() == 403
+    expect other.client.get("/members").status() == 200
+  })
+}
+
 const four_tickets = """
   \{"records": [
     \{"title": "Printer", "status": "open", "priority": 1, "due": "2027-03-10"},
@@ -204,6 +213,25 @@ test "an edit with a mistake in it is refused, and says where" with scenarios {
   })
 }
 
+test "a table, a batch and a formula can reach their limits, but not pass them" with scenarios {
+  with_team((ann, mia) => {
+    for (count, status) in [(101, 400), (100, 201)] {
+      fields = Map.of(List.filled_by(count, at => "f{at}"), name => (name, "number"))
+      body = json.object().put("name", "wide").put("fields", fields).finish()
+      expect mia.post("/tables", body).status() == status
+    }
+
+    for (size, status) in [(4_001, 400), (4_000, 201)] {
+      expect submit(ann, "true".pad_end(size), [("f0", "1")], "wide").status() == status
+      expect submit(ann, "true", [("f0", "1".pad_end(size))], "wide").status() == status
+    }
+
+    // test/run.stet adds a batch of 10,000.
+    too_many = `{"records":[` + "\{},".repeat(10_000) + "\{}]}"
+    expect ann.post("/tables/wide/records", too_many).status() == 400
+  })
+}
+
 fn accept(client: TestClient, id: Str) -> Reply { client.post("/edits/{id}/accept", "") }
 
 fn due_dates(client: TestClient) -> List<Text> {
@@ -306,6 +334,18 @@ test "a fresh preview leaves out a row that's gone or no longer matches" with sc
     _ = change(mia, ids[1], `{"status":"closed"}`)
     expect accept(mia, id).int_at("rows.set_aside") == 2
     expect ann.get("/edits/{refresh(ann, id).text_at("id")}/rows").int_at("items.size") == 0
+  })
+}
+
+test "a fresh preview has its own today()" with scenarios {
+  with_team((ann, mia) => {
+    ids = add_tickets(mia)
+    id = submit(ann, "title = 'Printer'", [("due", "today() + priority")]).text_at("id")
+    _ = change(mia, ids[0], `{"priority":2}`)
+    _ = accept(mia, id)
+    wait(5 * day)
+    _ = accept(mia, refresh(ann, id).text_at("id"))
+    expect due_dates(ann)[0] == "2027-03-08"
   })
 }
 
@@ -420,6 +460,27 @@ test "whatever fails, an edit is written whole or not at all, and a retry is saf
 
     expect accept(retrying, id).int_at("rows.written") == 2
     expect due_dates(ann) == pushed_back_once
+  })
+}
+
+test "whatever fails, a fresh preview is saved whole or not at all, and only once" with scenarios {
+  with_team((ann, mia) => {
+    ids = add_tickets(mia)
+    id = push_back(ann)
+    for at in 0..2 { _ = change(mia, ids[at], `{"priority":5}`) }
+    _ = accept(mia, id)
+    retrying = ann.with_header("idempotency-key", "k")
+    reply = simulate(() => refresh(retrying, id))
+
+    is_refreshed = ann.get("/edits/{id}").contains("refreshed_as")
+    expect is_refreshed or reply.end is not :status(201)
+    expect ann.get("/edits").int_at("items.size") == if is_refreshed { 2 } else { 1 }
+
+    fresh = refresh(retrying, id).text_at("id")
+    expect ann.get("/edits").int_at("items.size") == 2
+    expect ann.get("/edits/{id}").text_at("refreshed_as") == fresh
+    expect accept(mia, fresh).int_at("rows.written") == 2
+    expect due_dates(ann)[..2] == ["2027-03-15", "2027-04-04"]
   })
 }
 

@@ -106,6 +106,7 @@ test "other mistakes are refused with their place" {
   expect refusal("sqrt(4)") == "1: there's no function called sqrt"
   expect refusal("length('a)") == "8: this text has no closing quote"
   expect refusal("day(date('2027-02-30'))") == "5: a text isn't a date such as 2027-01-31"
+  expect refusal("if(true, 1, 1 / 0)") == "15: it divides by zero"
   expect refusal(each("0.00001", "1.2.3", "100000000000")).starts_with("1: expected a number")
   expect refusal(each("1 2", "(1", "abs(1,)", "if(done, 1)", "today(1)")) != "accepted"
 }
