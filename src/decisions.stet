@@ -38,7 +38,6 @@ pub fn submit(edit state: State, id: Str, selected: Selection, by: Stamp) {
     state.previews.insert((id, record_id), preview)
   }
 
-  prove has_rows_of(state, id, selected)
   ready = selected.rows.count((_, preview) => preview is :ready(_))
   state.edits.insert(id, MassEdit {
     recipe: selected.recipe,

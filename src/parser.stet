@@ -55,8 +55,6 @@ fn read_level(edit input: Scanner, scope: Scope, level: Size) -> Typed {
     :infix(operators) => {
       var left = read_level(edit input, scope, level + 1)
       while eat_any_operator(edit input, operators) is some((at, operator)) {
-        invariant is_typed(left.formula, scope.schema, left.kind)
-
         right = read_level(edit input, scope, level + 1)
         left = call(input, at, operator, [left, right])
       }

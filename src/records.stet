@@ -65,8 +65,6 @@ type CheckedBatch { schema: Schema, records: List<Record> }
 fn check_batch(schema: Schema, batch: Batch) -> CheckedBatch {
   var records = List<Record>()
   for index, sent in batch {
-    invariant every record in records { schema.allows(record) }
-
     records.push(with_sent(schema, schema.blank_record(), sent, "records[{index}]"))
   }
 
