@@ -14,6 +14,7 @@
 5. The selection is frozen: a preview never changes, and no record outside it is written.
 6. Only a manager accepts an edit, and it's applied once, all together or not at all.
 7. A field only ever holds a value of its type, or a blank.
+8. Submitting, refreshing, rejecting or deleting an edit changes no record.
 
 ## Other rules
 - An edit is refreshed only once, even if the fresh preview is then rejected or deleted. Two fresh previews could apply a formula to a row twice. A fresh preview that sets rows aside can be refreshed in its turn.

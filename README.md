@@ -85,14 +85,29 @@ A table has up to 100 fields, a text 10,000 bytes, and a formula 4,000 bytes and
 
 ## What's proved, and what isn't
 
-Proved, for any formulas that the parser produces and any records:
-- A ready row lists exactly the fields that its filter and each formula looked at. It watches those and the fields that it writes, and no others.
-- Accepting sets a ready row aside exactly when its record is gone, or one of those fields has a different value.
+Proved of formulas:
+- No text makes the parser or the type check panic. A formula that passes the check gives a value of its type, a blank or a problem, for any record of its table, and previewing it never panics. Running out of stack is left out, and only tested with the deepest formulas allowed.
+- `and` and `or` read their right side only if the left doesn't settle the answer, `not` reads just its operand, and each gives the usual answer. Working out constants early changes no result and no read.
+
+Proved of an edit, for any formulas that the parser produces and any records:
+- A submit saves a row for each record that its filter selects or has no result for, and for no other. Each row is that record's preview under the submitted formulas, and the saved counts of ready and failed rows are theirs. A refresh does the same for just the rows that were set aside.
+- A ready row lists exactly the fields that its filter and each formula looked at. It watches those and the fields that it writes, and no others. A failed row names a formula that has no result, with exactly the fields and values that it had read.
+- Accepting sets a ready row aside exactly when its record is gone, or one of the watched fields has a different value. The conflict says which, and names exactly those fields.
 - Otherwise it writes the stored preview's values, and changes no other field and no other record. Those values are also what each formula gives for the record just before the edit, the filter still selects it, and any change that someone made in between is kept.
+
+Those claims are on the functions that the routes call, and `from_preview_to_accept` in src/decisions.stet joins them. That each route passes them what the request said is only tested.
+
+Proved for every route, and also checked on every change to the data:
+- Only a manager accepts an edit, deletes one, rejects someone else's or adds a table.
+- Accepting writes nothing but previewed values. Submitting, refreshing, rejecting or deleting an edit changes no record.
+- A field only holds a value of its type, or a blank. The proof starts from an empty store.
 - No route changes a table's fields. Until an edit is deleted, no route changes its preview, or, once it's decided, its status or the rows that it set aside.
 
-The proofs are about calls that return, and they trust the store.
+Apart from those about panics, the proofs are about calls that return. They trust the store, and the role that it gives for the caller. They also rest on four things that are checked as the server runs, and would fail the request: a record that's previewed fits its table, the table's fields are the same when a batch or a preview is saved, a new edit's id is unused, and an edit that's refreshed was accepted.
 
-Checked on every change to the data, which is refused if it breaks one: records fit their table's types, only a manager accepts an edit or adds a table, and accepting writes nothing but previewed values.
+Only tested:
+- That the parser reads a text as this page describes and accepts every valid formula, what the other operators and functions compute, and which problem a failed row reports.
+- The limits, the date that `today()` is given, the other permissions, and that the JSON shows the stored values.
+- That an edit is written whole or not at all through races, crashes and power losses, and that an accept which gets 413 writes nothing and stays pending.
 
-Only tested: parsing and type checking, what each operator and function computes, the walk that finds a preview's records, which fields a conflict names, that the JSON shows the stored values, the other permissions, and that an edit is written whole through races, crashes and power losses.
+The broadest tests compare random formulas, and random histories of requests, with a plain model (src/model.tests and src/model_edits.tests).
