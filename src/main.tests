@@ -484,6 +484,23 @@ test "whatever fails, a fresh preview is saved whole or not at all, and only onc
   })
 }
 
+test "a refresh that's retried gets its first reply, even once the earlier edit is deleted"
+    with scenarios {
+  with_team((ann, mia) => {
+    ids = add_tickets(mia)
+    id = push_back(ann)
+    _ = change(mia, ids[1], `{"priority":5}`)
+    _ = accept(mia, id)
+    retrying = ann.with_header("idempotency-key", "k")
+    first = refresh(retrying, id)
+    expect mia.delete("/edits/{id}").status() == 204
+
+    again = refresh(retrying, id)
+    expect (again.status(), again.body) == (201, first.body)
+    expect refresh(ann.with_header("idempotency-key", "other"), id).status() == 404
+  })
+}
+
 test "a preview and what it read survive a power loss" with scenarios {
   with_team((ann, mia) => {
     ids = add_tickets(mia)

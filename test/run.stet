@@ -41,6 +41,18 @@ fn status_of(api: web.Client, method: Str, path: Url, body: Str) -> Int {
   response.status
 }
 
+// Submits an edit of every ticket, always under the same idempotency key.
+fn submit_with_key(api: web.Client) -> Edit {
+  body = edit_body("true", "due + 1")
+  request = web.Request {
+    method: "POST",
+    headers: [("idempotency-key", "every-ticket")],
+    body: :bytes("application/json", body),
+  }
+
+  json.decode<Edit>(api.request("/edits", request).body)
+}
+
 fn edit_body(filter: Str, due: Str) -> Text {
   set = json.object().put("due", due)
   json.object().put("table", "tickets").put("filter", filter).object("set", set).finish()
@@ -117,7 +129,7 @@ fn main() {
   ids = add_tickets(api) + add_tickets(api)
 
   // Two edits of every ticket, so the first sets all of the second's rows aside.
-  first = api.post_json<Edit>("/edits", edit_body("true", "due + 1"))
+  first = submit_with_key(api)
   second = api.post_json<Edit>("/edits", edit_body("true", "due + priority"))
   if api.post_json<Edit>("/edits/{first.id}/accept", "\{}").rows.written != largest_edit {
     panic("the first edit wasn't written")
@@ -143,6 +155,9 @@ fn main() {
   if status_of(api, "POST", "/edits", edit_body("true", "due")) != 422 {
     panic("it wasn't refused")
   }
+
+  // But a retry of a submit that was saved gets its first reply.
+  if submit_with_key(api) != first { panic("the retry got another reply") }
 
   // The longest formula, which is also the deepest tree.
   longest = api.post_json<Edit>("/edits", edit_body("priority = 9", "due" + "+1".repeat(1_998)))
