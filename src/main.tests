@@ -6,7 +6,7 @@ import time
 import server/access_test { Customer }
 import server/request_search
 import server/scenarios {
-  Reply, TestClient, anonymous, as_user, day, kill, power_loss, start, wait,
+  Call, Reply, TestClient, anonymous, as_user, day, kill, power_loss, start, wait,
 }
 import ./model { Slot, pick }
 import ./model_edits { ModelEdit, Rows, ShownRow, shown_values }
@@ -147,14 +147,21 @@ test "a batch with one bad value adds nothing, and says where it is" with scenar
   })
 }
 
+fn edit_body(table_name: Str, filter: Str, set: [(Text, Text)]) -> Text {
+  json.object()
+    .put("table", table_name)
+    .put("filter", filter)
+    .put("set", Map.of_pairs(set))
+    .finish()
+}
+
 fn submit(
   client: TestClient,
   filter: Str,
   set: [(Text, Text)],
   table_name: Str = "tickets",
 ) -> Reply {
-  body = json.object().put("table", table_name).put("filter", filter).put("set", Map.of_pairs(set))
-  client.post("/edits", body.finish())
+  client.post("/edits", edit_body(table_name, filter, set))
 }
 
 // Previews the spec's example, and returns the edit's id. Desk fails, since it has no priority.
@@ -522,6 +529,17 @@ type History {
   rng: Rng,
   records: Map<Text, Rows> = Map.of_pairs([("t", Rows()), ("t2", Rows())]),
   edits: List<(Text, ModelEdit)> = [],  // each with its table
+  keys_used: Int = 0,
+  saved: List<(Call, Reply)> = [],  // the writes that succeeded, and whose keys haven't expired
+}
+
+// Sends a write under an idempotency key of its own.
+fn History.write(edit self, method: Str, path: Str, body: Str = "") -> Reply {
+  @keys_used += 1
+  call = @client.with_header("idempotency-key", "k{@keys_used}").new_request(method, path, body)
+  reply = call.send()
+  if reply.status() < 300 { @saved.push((call, reply)) }
+  reply
 }
 
 type Step = add | change | remove | submit | accept | reject | refresh | forget | crash | next_day
@@ -536,7 +554,8 @@ fn History.any_table(edit self) -> Text {
 fn History.add(edit self, name: Str) {
   row = model.any_row(edit @rng)
   body = json.object().put("records", [shown_values(row, row.keys())]).finish()
-  @records[name][@client.post("/tables/{name}/records", body).text_at("ids.0")] = row
+  id = @write("POST", "/tables/{name}/records", body).text_at("ids.0")
+  @records[name][id] = row
 }
 
 fn History.take_step(edit self, step: Step) {
@@ -549,18 +568,18 @@ fn History.take_step(edit self, step: Step) {
       path = "/tables/{name}/records/{id}"
       if step is :remove {
         @records[name].retain((other, _) => other != id)
-        expect @client.delete(path).status() == 204
+        expect @write("DELETE", path).status() == 204
       } else {
         slot = pick(edit @rng, Slot.all)
         @records[name][id][slot.name] = model.any_held(edit @rng, slot.sort)
         body = json.object().put("values", shown_values(@records[name][id], [slot.name])).finish()
-        expect @client.patch(path, body).status() == 200
+        expect @write("PATCH", path, body).status() == 200
       }
     }
     :submit => {
       formulas = model_edits.any_formulas(edit @rng)
       set = formulas.set.map(((field, term)) => (field, term.source()))
-      id = submit(@client, formulas.filter.source(), set, name).text_at("id")
+      id = @write("POST", "/edits", edit_body(name, formulas.filter.source(), set)).text_at("id")
       rows = formulas.preview(@records[name], time.date(Clock.now()))
       @edits.push((name, ModelEdit { id, formulas, rows }))
     }
@@ -569,7 +588,10 @@ fn History.take_step(edit self, step: Step) {
       kill()
       start([])
     }
-    :next_day => wait(day)
+    :next_day => {
+      wait(day)
+      @saved.clear()
+    }
   }
 }
 
@@ -595,9 +617,9 @@ fn History.act_on(edit self, at: Size, step: Step) {
   (name, target) = copy @edits[at]
   path = "/edits/{target.id}"
   reply = if step is :forget {
-    @client.delete(path)
+    @write("DELETE", path)
   } else {
-    @client.post("{path}/{step.name}", "")
+    @write("POST", "{path}/{step.name}")
   }
 
   if refusal_of(step, target) is some(code) {
@@ -649,14 +671,31 @@ fn History.compare_rows(self) {
   }
 }
 
+// Whatever has happened since a write, its retry gets the first reply and changes nothing.
+fn History.retry_every_write(self) {
+  for (call, first) in @saved {
+    again = call.send()
+    expect (again.status(), again.body) == (first.status(), first.body)
+  }
+
+  @compare_records_and_counts()
+}
+
+fn History.forget_every_edit(edit self) {
+  for at in reverse 0..@edits.size {
+    if @edits[at].1.status == "pending" { @act_on(at, :reject) }
+    @act_on(at, :forget)
+  }
+}
+
 test "any history of requests agrees with a plain model" (seed: u64) with scenarios {
   set_time_limit(5m)
   with_team((_, mia) => {
     var history = History { client: mia, rng: random.new(seed) }
     fields = Map.of(Slot.all, slot => (slot.name, slot.sort.name))
     for name in ["t", "t2"] {
-      made = mia.post("/tables", json.object().put("name", name).put("fields", fields).finish())
-      expect made.status() == 201
+      body = json.object().put("name", name).put("fields", fields).finish()
+      expect history.write("POST", "/tables", body).status() == 201
       for _ in 0..4 { history.add(name) }
     }
 
@@ -666,6 +705,9 @@ test "any history of requests agrees with a plain model" (seed: u64) with scenar
       history.compare_records_and_counts()
       if done % 10 == 0 { history.compare_rows() }
     }
+
+    history.forget_every_edit()
+    history.retry_every_write()
   })
 }
 
