@@ -1,7 +1,9 @@
 // The routes for mass edits.
+import error
 import json { Json }
-import time
+import time { Date }
 import server/http { Created, Reply, Request, Response }
+import server/marks
 import server/saved_state { Tx }
 import server/verbs { Verbs }
 import ./access { Analyst, Manager, Role }
@@ -10,7 +12,7 @@ import ./edit_views { EditView, RowStatus }
 import ./mass_edit { Recipe, Stamp }
 import ./paging { PageSize, Wanted }
 import ./selection { Selection }
-import ./state { database }
+import ./state { State, database }
 
 pub fn add_routes(edit router: http.Router<Text>) {
   router.read("GET /edits", list)
@@ -31,28 +33,46 @@ type Assignments = Map<Text, Source> where not it.is_empty(), "must set at least
 data NewEdit { table_name: Text, filter: Source, set: Assignments }
 NewEdit is Json { table_name as "table" }
 
-// The preview is worked out on a snapshot, so other writers don't wait for it. A record that
-// changes before it's saved is noticed like any later change, since each row has the values it saw.
 fn submit(analyst: Analyst, request: Request, new: NewEdit) -> Response {
   assignments = new.set.map((name, source) => (Text(name), Text(source)))
   recipe = Recipe { table_name: new.table_name, filter: new.filter, assignments }
-  today = time.date(Clock.now())
-  selected = database.read(request, state => selection.of_table(state, recipe, today))
-  save(analyst, request, selected)
+  preview_and_save(analyst, request, (state, today) => selection.of_table(state, recipe, today))
 }
 
 fn refresh(analyst: Analyst, request: Request, id: Str) -> Response {
-  today = time.date(Clock.now())
-  selected = database.read(request, state => selection.of_set_aside(state, id, today))
-  save(analyst, request, selected)
+  preview_and_save(analyst, request, (state, today) => selection.of_set_aside(state, id, today))
 }
 
-fn save(analyst: Analyst, request: Request, selected: Selection) -> Response {
+// The preview is worked out on a snapshot, so other writers don't wait for it. A record that
+// changes before it's saved is noticed like any later change, since each row has the values it saw.
+fn preview_and_save(
+  analyst: Analyst,
+  request: Request,
+  preview: pure fn(State, Date) -> Selection fails error.Error allowing marks.Rows,
+) -> Response {
+  // A retry isn't previewed again, since the data may have changed so that it would be refused.
+  if first_reply(analyst, request) is some(reply) { return reply }
+
+  today = time.date(Clock.now())
+  selected = database.read(request, state => preview(state, today))
   database.write(request, analyst.caller, (state, tx) => {
     id = tx.new_id()
     decisions.submit(edit state, id, selected, stamp(tx))
     Created(edit_views.of_edit(state, id)).respond()
   })
+}
+
+// Returns the stored reply, if this request repeats one that was saved. Only a write can look that
+// up. This one rolls back and rejects, which leaves the request free to make its real write.
+fn first_reply(analyst: Analyst, request: Request) -> Response? {
+  if request.header("idempotency-key") is none { return none }
+
+  reply = database.write(request, analyst.caller, (_, tx) => {
+    tx.rollback()
+    http.empty(404)
+  })
+
+  if reply.is_repeat { reply } else { none }
 }
 
 fn accept(manager: Manager, request: Request, id: Str) -> Response {

@@ -508,6 +508,18 @@ test "a refresh that's retried gets its first reply, even once the earlier edit 
   })
 }
 
+test "submits that share an idempotency key and race save one edit" with scenarios {
+  with_team((ann, mia) => {
+    _ = add_tickets(mia)
+    retrying = ann.with_header("idempotency-key", "k")
+    expect submit(retrying, "nonsense", [("due", "due")]).status() == 400
+
+    ids = simulate(only: [], () => tasks.map_index(3, _ => push_back(retrying)))
+    expect ids.all(id => id == ids[0]) and ann.get("/edits").int_at("items.size") == 1
+    expect submit(retrying, "true", [("due", "due")]).text_at("error") == "key_reused"
+  })
+}
+
 test "a preview and what it read survive a power loss" with scenarios {
   with_team((ann, mia) => {
     ids = add_tickets(mia)
