@@ -120,6 +120,21 @@ fn expect_nothing_happened(api: web.Client, edit_id: Str, ids: [Text]) {
   }
 }
 
+// Sets each of 100 fields by a formula of the greatest length, which takes well under a second.
+fn submit_longest_formulas(api: web.Client) {
+  names = List.filled_by(100, at => "n{at}")
+  fields = Map.of(names, name => (name, "number"))
+  wide = json.object().put("name", "wide").put("fields", fields).finish()
+  if status_of(api, "POST", "/tables", wide) != 201 { panic("the table wasn't made") }
+
+  set = Map.of(names, name => (name, "n0" + "+1".repeat(1_999)))
+  body = json.object().put("table", "wide").put("filter", "true").put("set", set).finish()
+  began = Clock.monotonic()
+  _ = api.post_json<Edit>("/edits", body)
+  taken = Clock.monotonic() - began
+  if taken > 5s { panic("the longest formulas took {taken}") }
+}
+
 fn main() {
   url = settings.url("URL") else panic("URL isn't set")
   var api = web.Client { site: web.site(url), timeout: 60s }, server = start()
@@ -162,6 +177,7 @@ fn main() {
   // The longest formula, which is also the deepest tree.
   longest = api.post_json<Edit>("/edits", edit_body("priority = 9", "due" + "+1".repeat(1_998)))
   if longest.rows.ready != 1 { panic("the longest formula failed") }
+  submit_longest_formulas(api)
 
   // A value of 8 MB is a bad request, and doesn't run the server's request out of memory.
   huge = `{"values":{"priority":[` + "0,".repeat(4_000_000) + "0]}}"
