@@ -1,5 +1,6 @@
 import json
 import random
+import tasks
 import ./model { Slot, Sort }
 import ./schema { Column, Field, Record }
 import ./value { Number, Value }
@@ -114,6 +115,25 @@ test "other mistakes are refused with their place" {
 test "nesting has a limit" {
   expect refusal("(".repeat(60) + "1" + ")".repeat(60)) == "accepted"
   expect refusal(each("(", "-", "not ", "abs(").repeat(1_000)).ends_with("it's nested too deeply")
+}
+
+// A test counts CPU time in steps, so this doesn't depend on the machine. The formulas are four
+// times as long as a route allows, to make any growth that's faster than their length stand out.
+test "the work of checking a formula is in proportion to its length, whatever its shape" {
+  (first, link, kind) = each(
+    ("order", "+1", Kind.number),
+    ("day", "-1", Kind.date),
+    ("order", "*1/1", Kind.number),
+    ("note", "&''", Kind.text),
+    ("done", "=done", Kind.boolean),
+    ("done", " and done", Kind.boolean),
+    ("done", " or not done", Kind.boolean),
+  )
+
+  (before, after) = each(("", ""), ("coalesce(", ",blank)"), ("if(done,blank,", ")"))
+  source = before.repeat(50) + first + link.repeat(16_000 / link.size) + after.repeat(50)
+  limits = tasks.Limits { cpu: :total(6ms) }
+  expect tasks.isolated(limits, f: () => refusal(source, kind)) == "accepted"
 }
 
 // Builds a formula's text from numbers, which choose among the forms of each type.
