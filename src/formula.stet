@@ -3,13 +3,14 @@ import ./operations { Operation, Problem }
 import ./schema { Column, Record, Schema }
 import ./value { Kind, Value }
 
-// `and`, `or` and `not` are written with `choose`.
+// `and`, `or` and `not` are written with `choose`. The parts are Frozen, so building a formula from
+// smaller ones shares them. Copying them at each operator would take quadratic time.
 pub type Formula =
   | literal(Value)
   | field(Column)
-  | apply(Operation, List<Formula>)
-  | choose(Formula, Formula, Formula)  // if(condition, then, otherwise)
-  | fall_back(Formula, Formula)        // coalesce(first, second)
+  | apply(Operation, Frozen<List<Formula>>)
+  | choose(Frozen<Formula>, Frozen<Formula>, Frozen<Formula>)  // if(condition, then, otherwise)
+  | fall_back(Frozen<Formula>, Frozen<Formula>)                // coalesce(first, second)
 
 // Adds each field that it looks at to `reads`, even if it then fails. A branch that isn't taken
 // reads nothing.

@@ -40,7 +40,7 @@ pub fn call(name: Str, arguments: [Typed]) -> Typed fails Mismatch {
     ("if", [condition, then, otherwise]) => choose(name, condition, then, otherwise)
     ("if", _) => fail Mismatch { message: "if takes a condition and two values" }
     ("coalesce", [first, second]) => Typed {
-      formula: :fall_back(first.formula, second.formula),
+      formula: :fall_back(Frozen.of(first.formula), Frozen.of(second.formula)),
       kind: common_kind(name, first, second),
     }
     ("coalesce", _) => fail Mismatch { message: "coalesce takes two values" }
@@ -73,8 +73,9 @@ spec fn acts_as_described(
       reads == (a.reads(record, column) or (needs_right and b.reads(record, column)))
         and given == truth.map(holds => Value.boolean(holds))
     }
-    ("if", [condition, a, b]) => built == :choose(condition.formula, a.formula, b.formula)
-    ("coalesce", [a, b]) => built == :fall_back(a.formula, b.formula)
+    ("if", [condition, a, b]) =>
+      built == :choose(Frozen.of(condition.formula), Frozen.of(a.formula), Frozen.of(b.formula))
+    ("coalesce", [a, b]) => built == :fall_back(Frozen.of(a.formula), Frozen.of(b.formula))
     else => true  // `apply` has a claim of its own.
   }
 }
@@ -94,7 +95,11 @@ fn choose(name: Str, condition: Typed, then: Typed, otherwise: Typed) -> Typed {
   }
 
   Typed {
-    formula: :choose(condition.formula, then.formula, otherwise.formula),
+    formula: :choose(
+      Frozen.of(condition.formula),
+      Frozen.of(then.formula),
+      Frozen.of(otherwise.formula),
+    ),
     kind: common_kind(name, then, otherwise),
   }
 }
@@ -115,7 +120,7 @@ fn apply(operation: Operation, arguments: [Typed]) -> Typed {
   }
 
   // Working out constants early changes neither the result nor what's read.
-  spec plain = Formula.apply(operation, arguments.map(each => each.formula))
+  spec plain = Formula.apply(operation, Frozen.of(arguments.map(each => each.formula)))
   claim if succeeds {
     every record: Record { meaning(result.formula, record) == meaning(plain, record) }
   }
@@ -143,7 +148,10 @@ fn apply(operation: Operation, arguments: [Typed]) -> Typed {
     })
   }
 
-  Typed { formula: :apply(operation, arguments.map(each => each.formula)), kind: signature.gives }
+  Typed {
+    formula: :apply(operation, Frozen.of(arguments.map(each => each.formula))),
+    kind: signature.gives,
+  }
 }
 
 fn accepts(operation: Operation, takes: [Kind], given: [Kind?]) -> Bool {
