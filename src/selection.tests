@@ -28,3 +28,19 @@ test "a selection that's too large is refused, and never cut short" {
     ..,
   }
 }
+
+test "the refusal counts failed rows apart, since the filter may not have selected them" {
+  recipe = Recipe {
+    table_name: "notes",
+    filter: "number(body) > 3",
+    assignments: [("body", "'late'")],
+  }
+
+  _ = of_table(notes(), recipe, Date { year: 2027, month: 3, day: 1 }, Limits { rows: 3 }) catch e {
+    expect e.public_message()
+      == "it's too large for one edit, which was full at 0 ready and 3 failed rows"
+    return
+  }
+
+  panic("it wasn't refused")
+}
