@@ -131,11 +131,20 @@ spec fn is_compiled(program: Program, state: State, recipe: Recipe, today: Date)
 fn Selection.consider(edit self, id: Str, record: Record) {
   preview = @program.preview(record) else return
   @bytes += record.values.sum(value => value_bytes(value)) + preview_bytes(preview)
-  if @rows.size == @limits.rows or @bytes > @limits.bytes {
-    fail error.new(422, "the filter selects too much for one edit", code: "too_large")
-  }
+  if @rows.size == @limits.rows or @bytes > @limits.bytes { fail @too_large() }
 
   @rows[id] = preview
+}
+
+// A filter that selects little can still fill an edit, with the rows that it has no result for.
+fn Selection.too_large(self) -> error.Error {
+  ready = @rows.count((_, preview) => preview is :ready(_))
+  failed = @rows.size - ready
+  error.new(
+    422,
+    "it's too large for one edit, which was full at {ready} ready and {failed} failed rows",
+    code: "too_large",
+  )
 }
 
 // These are a little over what the store writes.
