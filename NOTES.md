@@ -5,6 +5,10 @@
 - **May a manager accept an edit that they submitted?** Taken as yes, since the spec asks for no second person. The edit shows who submitted it and who decided.
 - **Who changes single records?** Taken as any analyst or manager, with no approval. Only mass edits wait for a manager.
 - **Is the fresh preview automatic?** Taken as no. Someone asks for it, and it's a new edit that a manager has to accept too.
+- **May set-aside rows get a second fresh preview, if the first was rejected?** Taken as no. But any analyst can refresh someone else's edit and reject the result, and then not even a manager can preview those rows again. Submitting the edit anew would also change the rows that were already written. The alternative is to allow another refresh after a rejection, which can't write a row twice.
+- **What if the set-aside rows have grown too large for one edit?** The refresh gets 422, and they have to be changed singly or by new filters. The alternative is to refresh them in parts.
+- **Do failed rows count toward an edit's limits?** Taken as yes. So `priority > 3` is refused if over 20,000 records have no priority, and has to be written `priority != blank and priority > 3`. The alternative is to list only the first failed rows, and count the rest.
+- **How long are edits kept?** Until a manager deletes them, with no quota, so one analyst's previews can fill the server's memory. The alternative is an expiry, or a limit on each person's pending edits.
 
 ## Rules that must always hold
 1. What's written is exactly what the preview showed, and nothing else in the record changes.
@@ -29,5 +33,5 @@
 - A number with more than 4 places is refused as input, and never rounded.
 - Tables and fields are named by up to 64 of a-z, 0-9 and _, with no digit first and no keyword. A table can't be altered or dropped.
 - If an edit's records grow so much after its preview that accepting would write over 64 MiB, that gets 413 and writes nothing. Reject it, and submit smaller edits.
-- A preview has the server's usual 30 seconds, which only very long formulas over a large table can use up. It then saves nothing.
+- A preview has the server's usual 30 seconds, which only very long formulas over a large table can use up. It then gets 503, and saves nothing.
 - An admin can't change their own role or another admin's.

@@ -61,7 +61,7 @@ The roles are guest, analyst, manager and admin, and each includes those before 
 | `DELETE /edits/:id` | manager | Forgets a decided edit, and undoes nothing |
 | `GET /healthz` | anyone | |
 
-A list returns `items` and `next`, and takes `?from=NEXT&limit=100`. An error has an `error` code and a `message`. Send an `Idempotency-Key` header to make a write safe to retry.
+A list returns `items` and `next`, and takes `?from=NEXT&limit=100`. An error has an `error` code and a `message`. Send an `Idempotency-Key` header to make a write safe to retry: for a day, a retry gets the first reply, whatever has changed since.
 
 ## Formulas
 
@@ -81,7 +81,9 @@ A list returns `items` and `next`, and takes `?from=NEXT&limit=100`. An error ha
 
 ## Limits
 
-A table has up to 100 fields, a text 10,000 bytes, and a formula 4,000 bytes and about 60 levels of parentheses. One request adds up to 10,000 records in 8 MiB. An edit has up to 20,000 rows and about 32 MiB of records and results, and a larger one gets 422. Previewing 20,000 rows of a table of 200,000 took about 0.1 s, and so did accepting them.
+A table has up to 100 fields, a text 10,000 bytes, and a formula 4,000 bytes and about 60 levels of parentheses. One request adds up to 10,000 records in 8 MiB. An edit has up to 20,000 rows, counting the failed ones, and about 32 MiB of records and results, and a larger one gets 422. Previewing 20,000 rows of a table of 200,000 took about 0.1 s, and so did accepting them.
+
+All the data is in memory, and a preview stays there until its edit is deleted. One of 20,000 short rows takes about 10 MB. When memory is full, writes that add data get 507. Give the server 1 GB or more (`STET_MEMORY`), since a full one with 512 MB has no room to delete its largest edits.
 
 ## What's proved, and what isn't
 
@@ -95,7 +97,7 @@ Proved of an edit, for any formulas that the parser produces and any records:
 - Accepting sets a ready row aside exactly when its record is gone, or one of the watched fields has a different value. The conflict says which, and names exactly those fields.
 - Otherwise it writes the stored preview's values, and changes no other field and no other record. Those values are also what each formula gives for the record just before the edit, the filter still selects it, and any change that someone made in between is kept.
 
-Those claims are on the functions that the routes call, and `from_preview_to_accept` in src/decisions.stet joins them. That each route passes them what the request said is only tested.
+Those claims are on the functions that the routes call, and `from_preview_to_accept` in src/decisions.stet joins them. That each route passes them what the request said is only tested, and so is that a valid edit isn't refused.
 
 Proved for every route, and also checked on every change to the data:
 - Only a manager accepts an edit, deletes one, rejects someone else's or adds a table.
@@ -107,7 +109,8 @@ Apart from those about panics, the proofs are about calls that return. They trus
 
 Only tested:
 - That the parser reads a text as this page describes and accepts every valid formula, what the other operators and functions compute, and which problem a failed row reports.
-- The limits, the date that `today()` is given, the other permissions, and that the JSON shows the stored values.
+- The limits, the date that `today()` is given, the other permissions, and that the JSON shows the stored values, with the right statuses and counts.
+- That a retry gets its first reply, and that the time to check a formula is in proportion to its length.
 - That an edit is written whole or not at all through races, crashes and power losses, and that an accept which gets 413 writes nothing and stays pending.
 
 The broadest tests compare random formulas, and random histories of requests, with a plain model (src/model.tests and src/model_edits.tests).
