@@ -30,7 +30,7 @@ pub data EditView {
   submitted: StampView,
   decided: StampView?,
   refresh_of: Text?,
-  refreshed_as: Text?,
+  refreshed_as: Text??,  // Always there, so a none inside it is shown as null.
 }
 
 pub EditView is Json { table_name as "table" }
@@ -57,7 +57,7 @@ pub fn of_edit(state: State, id: Str) -> EditView {
     submitted: stamp_view(mass_edit.submitted),
     decided,
     refresh_of: mass_edit.refresh_of,
-    refreshed_as: mass_edit.refreshed_as,
+    refreshed_as: some(mass_edit.refreshed_as),
   }
 }
 

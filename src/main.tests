@@ -310,6 +310,11 @@ test "neither the selection nor today() moves after the preview" with scenarios 
 
 fn refresh(client: TestClient, id: Str) -> Reply { client.post("/edits/{id}/refresh", "") }
 
+// The field has to be there, even if it's null.
+fn refreshed_as(client: TestClient, id: Str) -> Text? {
+  json.decode<Text?>(client.get("/edits/{id}").json_at("refreshed_as"))
+}
+
 test "set-aside rows get one fresh preview, which has to be accepted too" with scenarios {
   with_team((ann, mia) => {
     ids = add_tickets(mia)
@@ -317,6 +322,7 @@ test "set-aside rows get one fresh preview, which has to be accepted too" with s
     expect refresh(ann, id).text_at("error") == "nothing_set_aside"
     _ = change(mia, ids[1], `{"priority":5}`)
     _ = accept(mia, id)
+    expect refreshed_as(ann, id) is none
 
     // Badge now matches the filter, but it was never part of the selection.
     _ = change(mia, ids[2], `{"status":"open"}`)
@@ -479,7 +485,7 @@ test "whatever fails, a fresh preview is saved whole or not at all, and only onc
     retrying = ann.with_header("idempotency-key", "k")
     reply = simulate(() => refresh(retrying, id))
 
-    is_refreshed = ann.get("/edits/{id}").contains("refreshed_as")
+    is_refreshed = refreshed_as(ann, id) is not none
     expect is_refreshed or reply.end is not :status(201)
     expect ann.get("/edits").int_at("items.size") == if is_refreshed { 2 } else { 1 }
 
