@@ -2,6 +2,7 @@
 // written from the spec, and shares nothing with the code: it keeps whole copies of the records,
 // and each recipe's effect is spelled out by hand.
 import time { Date }
+import ./edit_views
 import ./mass_edit { Recipe }
 import ./schema { Field, Record, Schema }
 import ./value { Value }
@@ -139,4 +140,43 @@ test "any history of changes and edits agrees with a plain model" (
       expect state.records.get(("t", "{id}")) == model.rows.get(id).map(row => record_of(row))
     }
   }
+}
+
+// The data as earlier releases left it, when they refreshed an edit only once. Edit "a" set a row
+// aside, and its fresh preview "b" was rejected. They kept "a" as it is if "b" was then deleted.
+fn rejected_by_an_earlier_release() -> State {
+  var state = State {}
+  fields = ["a", "b", "c"].map(name => Field { name, kind: :number })
+  state.tables.insert("t", Schema { fields })
+  state.records.insert(("t", "0"), record_of([0, 1, 2]))
+
+  pending = MassEdit { recipe: Example.swap.recipe(), submitted: stamp, ready: 1, failed: 0 }
+  state.edits.insert("a", MassEdit { ..pending, status: :accepted(stamp), refreshed_as: "b" })
+  state.conflicts.insert(("a", "0"), :changed([1]))
+  state.edits.insert("b", MassEdit { ..pending, status: :rejected(stamp), refresh_of: "a" })
+  state
+}
+
+fn refresh(edit state: State, id: Str, fresh_id: Str) {
+  selected = selection.of_set_aside(state, id, today)
+  submit(edit state, fresh_id, selected, stamp)
+}
+
+fn shown_refreshed_as(state: State, id: Str) -> Text? {
+  edit_views.of_edit(state, id).refreshed_as else panic("it's always shown")
+}
+
+test "an edit whose fresh preview an earlier release rejected can be refreshed" {
+  var state = rejected_by_an_earlier_release()
+  if each(false, true) { forget(edit state, "b") }
+  expect shown_refreshed_as(state, "a") is none
+  refresh(edit state, "a", "c")
+  expect shown_refreshed_as(state, "a") == "c" and state.mass_edit("c").ready == 1
+}
+
+test "an edit whose fresh preview an earlier release deleted stays refreshed" {
+  var state = rejected_by_an_earlier_release()
+  state.edits.remove("b")
+  expect shown_refreshed_as(state, "a") == "b"
+  expect refresh(edit state, "a", "c") fails error.Error { status: 409, .. }
 }

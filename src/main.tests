@@ -401,6 +401,128 @@ test "a manager deletes a decided edit, which undoes nothing" with scenarios {
   })
 }
 
+// Ann's `first` edit of three tickets wrote one and set two aside. `fresh` is their pending fresh
+// preview, and `made` is the reply that Bo, another analyst, got for it under the key "k".
+data Refreshed {
+  bo: TestClient,
+  mia: TestClient,
+  ids: List<Text>,
+  first: Text,
+  fresh: Text,
+  made: Reply,
+}
+
+fn with_fresh_preview(scenario: fn(Refreshed)) {
+  with_server(() => {
+    root = log_in_admin()
+    ann = add_person(root, "ann", :analyst).client
+    bo = add_person(root, "bo", :analyst).client
+    mia = add_person(root, "mia", :manager).client
+    expect mia.post("/tables", tickets).status() == 201
+    ids = List.filled_by(3, at => {
+      record = json.object().put("status", "open").put("priority", at + 1).put("due", "2027-03-10")
+      ann.post("/tables/tickets/records", "\{\"records\":[{record.finish()}]}").text_at("ids.0")
+    })
+
+    first = push_back(ann)
+    _ = change(ann, ids[1], `{"priority":5}`)
+    _ = change(ann, ids[2], `{"priority":6}`)
+    expect accept(mia, first).int_at("rows.set_aside") == 2
+    made = refresh(bo.with_header("idempotency-key", "k"), first)
+    scenario(Refreshed { bo, mia, ids, first, fresh: made.text_at("id"), made })
+  })
+}
+
+fn is_already_refreshed(reply: Reply) -> Bool {
+  reply.status() == 409 and reply.text_at("error") == "already_refreshed"
+}
+
+test "once a fresh preview is rejected, its rows can be previewed as they are now" with scenarios {
+  with_fresh_preview(Refreshed { bo, mia, ids, first, fresh, .. } => {
+    expect is_already_refreshed(refresh(mia, first))
+    expect reject(bo, fresh).text_at("refresh_of") == first
+    expect refreshed_as(bo, first) is none
+
+    _ = change(bo, ids[1], `{"priority":7}`)
+    again = refresh(mia, first)
+    expect again.status() == 201 and again.int_at("rows.ready") == 2
+    _ = accept(mia, again.text_at("id"))
+    expect due_dates(bo) == ["2027-03-11", "2027-03-17", "2027-03-16"]
+  })
+}
+
+test "an edit is refreshed after each rejection, even one that's deleted" with scenarios {
+  with_fresh_preview(Refreshed { bo, mia, first, fresh, .. } => {
+    _ = reject(bo, fresh)
+    expect mia.delete("/edits/{fresh}").status() == 204
+    kill()
+    start([])
+    expect reject(mia, refresh(bo, first).text_at("id")).status() == 200
+    _ = accept(mia, refresh(bo, first).text_at("id"))
+    expect due_dates(bo) == ["2027-03-11", "2027-03-15", "2027-03-16"]
+  })
+}
+
+test "an accepted fresh preview is the last, even once it's deleted" with scenarios {
+  with_fresh_preview(Refreshed { bo, mia, first, fresh, .. } => {
+    _ = accept(mia, fresh)
+    expect is_already_refreshed(refresh(bo, first))
+    expect mia.delete("/edits/{fresh}").status() == 204
+    expect is_already_refreshed(refresh(bo, first))
+    expect refreshed_as(bo, first) == fresh
+  })
+}
+
+test "deleting a rejected fresh preview leaves the next one in place" with scenarios {
+  with_fresh_preview(Refreshed { bo, mia, first, fresh, .. } => {
+    _ = reject(bo, fresh)
+    next = refresh(bo, first).text_at("id")
+    expect mia.delete("/edits/{fresh}").status() == 204
+    expect refreshed_as(bo, first) == next
+    expect is_already_refreshed(refresh(bo, first))
+  })
+}
+
+test "rows that a fresh preview sets aside are refreshed from it alone" with scenarios {
+  with_fresh_preview(Refreshed { bo, mia, ids, first, fresh, .. } => {
+    _ = change(bo, ids[2], `{"priority":9}`)
+    expect accept(mia, fresh).int_at("rows.set_aside") == 1
+    expect reject(bo, refresh(bo, fresh).text_at("id")).status() == 200
+    expect is_already_refreshed(refresh(bo, first))
+
+    last = refresh(bo, fresh)
+    expect last.int_at("rows.ready") == 1
+    _ = accept(mia, last.text_at("id"))
+    expect due_dates(bo) == ["2027-03-11", "2027-03-15", "2027-03-19"]
+  })
+}
+
+test "a fresh preview can be rejected and deleted after the edit that it came from" with scenarios {
+  with_fresh_preview(Refreshed { bo, mia, first, fresh, .. } => {
+    expect mia.delete("/edits/{first}").status() == 204
+    expect reject(bo, fresh).status() == 200
+    expect refresh(bo, first).status() == 404
+    expect mia.delete("/edits/{fresh}").status() == 204
+    expect bo.get("/edits").int_at("items.size") == 0
+  })
+}
+
+test "after a rejection, a retry saves nothing, and one of two new refreshes wins" with scenarios {
+  with_fresh_preview(Refreshed { bo, first, fresh, made, .. } => {
+    _ = reject(bo, fresh)
+    again = refresh(bo.with_header("idempotency-key", "k"), first)
+    expect (again.status(), again.body) == (201, made.body)
+    expect bo.get("/edits").int_at("items.size") == 2
+
+    replies = simulate(only: [], () => {
+      tasks.map_index(2, at => refresh(bo.with_header("idempotency-key", "new{at}"), first))
+    })
+
+    expect replies.count(reply => reply.status() == 201) == 1
+    expect replies.count(reply => is_already_refreshed(reply)) == 1
+  })
+}
+
 // `simulate(only: [])` has no faults, and tries many orders of the server's tasks.
 test "of two accepts and a reject at the same time, just one succeeds" with scenarios {
   with_team((ann, mia) => {
