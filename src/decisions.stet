@@ -50,7 +50,9 @@ pub fn submit(edit state: State, id: Str, selected: Selection, by: Stamp) {
 
 spec fn may_submit(state: State, selected: Selection) -> Bool {
   earlier_id = selected.refresh_of else return true
-  state.edits.row(earlier_id) is some(earlier) and earlier.refreshed_as is none
+  earlier = state.edits.row(earlier_id) else return false
+  last_id = earlier.refreshed_as else return true
+  state.edits.row(last_id)?.status is some(:rejected(_))
 }
 
 // Whether the edit's stored rows are the selection's, with none added or left out.
@@ -65,7 +67,7 @@ spec fn has_rows_of(state: State, id: Text, selected: Selection) -> Bool {
 fn mark_refreshed(edit state: State, id: Str, fresh_id: Str) {
   earlier = state.mass_edit(id)
   if earlier.status is not :accepted(_) { panic("only an accepted edit has rows set aside") }
-  if earlier.refreshed_as is not none {
+  if state.fresh_preview_of(id) is not none {
     fail error.conflict("its rows already have a fresh preview", code: "already_refreshed")
   }
 

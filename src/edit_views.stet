@@ -57,7 +57,7 @@ pub fn of_edit(state: State, id: Str) -> EditView {
     submitted: stamp_view(mass_edit.submitted),
     decided,
     refresh_of: mass_edit.refresh_of,
-    refreshed_as: some(mass_edit.refreshed_as),
+    refreshed_as: some(state.fresh_preview_of(id)),
   }
 }
 

@@ -747,7 +747,7 @@ fn refusal_of(step: Step, target: ModelEdit) -> Text? {
   match step {
     :accept | :reject if target.status != "pending" => "already_decided"
     :refresh if target.ids_with("set_aside").is_empty() => "nothing_set_aside"
-    :refresh if target.is_refreshed => "already_refreshed"
+    :refresh if target.refreshed_as is not none => "already_refreshed"
     :forget if target.status == "pending" => "still_pending"
     else => none
   }
@@ -769,13 +769,21 @@ fn History.act_on(edit self, at: Size, step: Step) {
 
   match step {
     :accept => @edits[at].1.accept(edit @records[name])
-    :reject => @edits[at].1.reject()
+    :reject => {
+      @edits[at].1.reject()
+      for edit each in @edits {
+        if each.1.refreshed_as == target.id { each.1.refreshed_as = none }
+      }
+    }
     :refresh => {
-      @edits[at].1.is_refreshed = true
+      fresh = reply.text_at("id")
+      @edits[at].1.refreshed_as = fresh
       var aside = copy @records[name]
       aside.retain((id, _) => target.ids_with("set_aside").has(id))
       rows = target.formulas.preview(aside, time.date(Clock.now()))
-      @edits.push((name, ModelEdit { id: reply.text_at("id"), formulas: target.formulas, rows }))
+      @edits.push(
+        (name, ModelEdit { id: fresh, formulas: target.formulas, rows, refresh_of: target.id })
+      )
     }
     else => {
       _ = @edits.remove(at)
@@ -785,7 +793,14 @@ fn History.act_on(edit self, at: Size, step: Step) {
 }
 
 data ShownRecord is Json { id: Text, values: Map<Text, json.Tree> }
-data ShownEdit is Json { id: Text, status: Text, rows: Map<Text, Int> }
+
+data ShownEdit is Json {
+  id: Text,
+  status: Text,
+  rows: Map<Text, Int>,
+  refresh_of: Text?,
+  refreshed_as: Text?,
+}
 
 fn History.items<T: Json + Owned>(self, path: Str) -> List<T> {
   json.decode<List<T>>(@client.get(path).json_at("items"))
@@ -801,7 +816,8 @@ fn History.compare_records_and_counts(self) {
 
   expect @items<ShownEdit>("/edits").reversed() == @edits.map(((_, each)) => {
     rows = Map.of(row_statuses, status => (status, Int(each.ids_with(status).size)))
-    ShownEdit { id: each.id, status: each.status, rows }
+    ModelEdit { id, status, refresh_of, refreshed_as, .. } = each
+    ShownEdit { id, status, rows, refresh_of, refreshed_as }
   })
 }
 
@@ -825,6 +841,7 @@ fn History.forget_every_edit(edit self) {
   for at in reverse 0..@edits.size {
     if @edits[at].1.status == "pending" { @act_on(at, :reject) }
     @act_on(at, :forget)
+    @compare_records_and_counts()
   }
 }
 

@@ -42,7 +42,8 @@ pub data ModelEdit {
   formulas: Formulas,
   rows: List<PreviewedRow>,
   status: Text = "pending",
-  is_refreshed: Bool = false,
+  refresh_of: Text? = none,
+  refreshed_as: Text? = none,  // its fresh preview that's pending or was accepted
 }
 
 pub fn Formulas.preview(self, records: Rows, today: Date) -> List<PreviewedRow> {

@@ -35,6 +35,9 @@ pub fn State.mass_edit(self, id: Str) -> MassEdit {
   @edits.get(id) else fail error.not_found("there's no such edit")
 }
 
+// The fresh preview that has the edit's set-aside rows. If there's none, it can be refreshed.
+pub fn State.fresh_preview_of(self, id: Str) -> Text? { @edits.get(id)?.refreshed_as }
+
 pub State is saved_state.Stored {
   keeps_members = true
 
@@ -81,6 +84,18 @@ pub State is saved_state.Stored {
       moves_forward,
     )
     proved require kept_moves_forward
+
+    rows_given_back = edits.all_changes(before.edits, (id, old_edit, new_edit) => {
+      some(MassEdit { status: :rejected(_), refresh_of: some(earlier_id), .. }) =
+        (new_edit else old_edit) else return true
+      after.fresh_preview_of(earlier_id) != id
+    })
+
+    kept_rows_given_back = tx.keeps_rule(
+      "a fresh preview that was rejected never stops another, even once it's deleted",
+      rows_given_back,
+    )
+    proved require kept_rows_given_back
 
     aside_by_acceptance = conflicts.all_changes(before.conflicts, ((id, _), _, new_row) => {
       if new_row is none {
