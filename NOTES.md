@@ -5,7 +5,6 @@
 - **May a manager accept an edit that they submitted?** Taken as yes, since the spec asks for no second person. The edit shows who submitted it and who decided.
 - **Who changes single records?** Taken as any analyst or manager, with no approval. Only mass edits wait for a manager.
 - **Is the fresh preview automatic?** Taken as no. Someone asks for it, and it's a new edit that a manager has to accept too.
-- **May set-aside rows get a second fresh preview, if the first was rejected?** Taken as no. But any analyst can refresh someone else's edit and reject the result, and then not even a manager can preview those rows again. Submitting the edit anew would also change the rows that were already written. The alternative is to allow another refresh after a rejection, which can't write a row twice.
 - **What if the set-aside rows have grown too large for one edit?** The refresh gets 422, and they have to be changed singly or by new filters. The alternative is to refresh them in parts.
 - **Do failed rows count toward an edit's limits?** Taken as yes. So `priority > 3` is refused if over 20,000 records have no priority, and has to be written `priority != blank and priority > 3`. The alternative is to list only the first failed rows, and count the rest.
 - **How long are edits kept?** Until a manager deletes them, with no quota, so one analyst's previews can fill the server's memory. The alternative is an expiry, or a limit on each person's pending edits.
@@ -19,9 +18,14 @@
 6. Only a manager accepts an edit, and it's applied once, all together or not at all.
 7. A field only ever holds a value of its type, or a blank.
 8. Submitting, refreshing, rejecting or deleting an edit changes no record.
+9. An edit and all the fresh previews that come from it write each record at most once between them, whatever is refreshed, rejected or deleted, in any order or at the same moment.
+10. No rejection, by anyone, takes away the chance to preview set-aside rows again.
 
 ## Other rules
-- An edit is refreshed only once, even if the fresh preview is then rejected or deleted. Two fresh previews could apply a formula to a row twice. A fresh preview that sets rows aside can be refreshed in its turn.
+- An edit can be refreshed again each time its fresh preview is rejected, even once that one is deleted. While one is pending, and for good once it's accepted, a refresh gets 409 `already_refreshed`. Rows that a fresh preview sets aside are refreshed from it, by the same rules.
+- An edit's `refreshed_as` names its fresh preview that's pending or was accepted, even if that's deleted, and is otherwise null. Every fresh preview keeps its `refresh_of`.
+- If a fresh preview was deleted by a release that allowed only one, nothing shows how it was decided. It counts as accepted.
+- Deleting an edit gives up its set-aside rows. A pending fresh preview of them can still be accepted, but there's no other if it's rejected.
 - A fresh preview runs the filter again on the set-aside rows alone, and leaves out those that are deleted or no longer match. Failed rows aren't part of it.
 - `today()` is the date in UTC when the preview is made, so a fresh preview has its own.
 - A row is set aside if a field that it writes has changed, even to the value that it would have written.

@@ -62,15 +62,19 @@ spec fn has_rows_of(state: State, id: Text, selected: Selection) -> Bool {
   }
 }
 
-// An edit is refreshed only once. With two fresh previews of a row, the second would be set aside
-// by the first, and refreshing that would apply the formula to the row twice.
+// An edit has one fresh preview, apart from rejected ones. With two of a row, the second would be
+// set aside by the first, and refreshing that would apply the formula to the row twice.
 fn mark_refreshed(edit state: State, id: Str, fresh_id: Str) {
-  earlier = state.mass_edit(id)
-  if earlier.status is not :accepted(_) { panic("only an accepted edit has rows set aside") }
   if state.fresh_preview_of(id) is not none {
     fail error.conflict("its rows already have a fresh preview", code: "already_refreshed")
   }
 
+  set_refreshed_as(edit state, id, fresh_id)
+}
+
+fn set_refreshed_as(edit state: State, id: Str, fresh_id: Text?) {
+  earlier = state.mass_edit(id)
+  if earlier.status is not :accepted(_) { panic("only an accepted edit has rows set aside") }
   state.edits.put(id, MassEdit { ..earlier, refreshed_as: fresh_id })
 }
 
@@ -205,8 +209,16 @@ pub fn reject(edit state: State, id: Str, by: Stamp, role: Role) {
 
 // Frees the space that a decided edit takes. What it wrote stays written.
 pub fn forget(edit state: State, id: Str) {
-  if state.mass_edit(id).status is :pending {
+  decided = state.mass_edit(id)
+  if decided.status is :pending {
     fail error.conflict("accept or reject the edit first", code: "still_pending")
+  }
+
+  // Once it's gone, nothing would show the earlier edit that this fresh preview was rejected.
+  if decided.status is :rejected(_)
+      and decided.refresh_of is some(earlier_id)
+      and state.edits.get(earlier_id)?.refreshed_as == id {
+    set_refreshed_as(edit state, earlier_id, none)
   }
 
   _ = state.previews.remove_range(:under(id))

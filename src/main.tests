@@ -393,7 +393,7 @@ test "a manager deletes a decided edit, which undoes nothing" with scenarios {
     expect ann.get("/edits/{first}/rows").status() == 404
     expect due_dates(ann) == pushed_back_once
 
-    // Deleting a fresh preview doesn't allow another.
+    // Deleting an accepted fresh preview doesn't allow another.
     fresh = refresh(ann, second).text_at("id")
     _ = accept(mia, fresh)
     expect mia.delete("/edits/{fresh}").status() == 204

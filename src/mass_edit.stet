@@ -17,5 +17,5 @@ pub data MassEdit {
   failed: Size,
   status: Status = :pending,
   refresh_of: Text? = none,    // the edit whose set-aside rows this one previews again
-  refreshed_as: Text? = none,  // the edit that previews this one's set-aside rows again
+  refreshed_as: Text? = none,  // its latest fresh preview, which may have been rejected
 }

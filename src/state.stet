@@ -35,8 +35,12 @@ pub fn State.mass_edit(self, id: Str) -> MassEdit {
   @edits.get(id) else fail error.not_found("there's no such edit")
 }
 
-// The fresh preview that has the edit's set-aside rows. If there's none, it can be refreshed.
-pub fn State.fresh_preview_of(self, id: Str) -> Text? { @edits.get(id)?.refreshed_as }
+// The edit's fresh preview that's pending or was accepted. If it has none, it can be refreshed. One
+// that has been deleted counts as accepted, since deleting a rejected one clears `refreshed_as`.
+pub fn State.fresh_preview_of(self, id: Str) -> Text? {
+  latest_id = try @edits.get(id)?.refreshed_as
+  if @edits.get(latest_id)?.status is some(:rejected(_)) { none } else { latest_id }
+}
 
 pub State is saved_state.Stored {
   keeps_members = true
@@ -79,11 +83,24 @@ pub State is saved_state.Stored {
       }
     })
 
-    kept_moves_forward = tx.keeps_rule(
-      "an edit is decided once as it was submitted, and refreshed once",
-      moves_forward,
-    )
+    kept_moves_forward =
+      tx.keeps_rule("an edit is decided once, as it was submitted", moves_forward)
     proved require kept_moves_forward
+
+    one_fresh_preview = edits.all_changes(before.edits, (id, old_edit, new_edit) => {
+      new = new_edit else return true
+      if old_edit is none and new.refresh_of is some(earlier_id) {
+        if not is_refresh(before, after, earlier_id, id) { return false }
+      }
+
+      if new.refreshed_as == old_edit?.refreshed_as { return true }
+      fresh_id = new.refreshed_as else return before.fresh_preview_of(id) is none
+      is_refresh(before, after, id, fresh_id)
+    })
+
+    kept_one_fresh_preview =
+      tx.keeps_rule("an edit has one fresh preview, apart from rejected ones", one_fresh_preview)
+    proved require kept_one_fresh_preview
 
     rows_given_back = edits.all_changes(before.edits, (id, old_edit, new_edit) => {
       some(MassEdit { status: :rejected(_), refresh_of: some(earlier_id), .. }) =
@@ -172,10 +189,17 @@ pub proof fn new_state_is_valid() { claim State {}.is_valid() }
 fn is_next_step(was: MassEdit, new: MassEdit) -> Bool {
   match was.status {
     :pending => new == MassEdit { ..was, status: new.status }
-    :accepted(_) => was.refreshed_as is none
-      and new == MassEdit { ..was, refreshed_as: new.refreshed_as }
+    :accepted(_) => new == MassEdit { ..was, refreshed_as: new.refreshed_as }
     :rejected(_) => false
   }
+}
+
+// Whether the change adds `fresh_id` as the fresh preview of an edit that had none.
+fn is_refresh(before: State, after: State, id: Str, fresh_id: Str) -> Bool {
+  before.fresh_preview_of(id) is none
+    and not before.edits.has(fresh_id)
+    and after.edits.get(id)?.refreshed_as == fresh_id
+    and after.edits.get(fresh_id)?.refresh_of == id
 }
 
 fn is_acceptance(old_edit: MassEdit?, new_edit: MassEdit?) -> Bool {

@@ -1,6 +1,6 @@
 // These tests break each rule in `State.rules` on purpose. The routes never do, so nothing else
 // would notice if a rule were weakened or removed.
-import ./mass_edit { Recipe, Stamp }
+import ./mass_edit { Recipe, Stamp, Status }
 import ./plan { Plan, Write }
 import ./schema { Cell, Field }
 import ./value { Number }
@@ -117,7 +117,7 @@ test "accepting can't write another value or record, or over someone's change" {
 }
 
 test "a rejected edit stays rejected, and a pending one can't be deleted" {
-  rule = "an edit is decided once as it was submitted, and refreshed once"
+  rule = "an edit is decided once, as it was submitted"
   expect refusal(:admin, example(), state => state.edits.remove("e")) == rule
 
   var rejected = example()
@@ -125,8 +125,8 @@ test "a rejected edit stays rejected, and a pending one can't be deleted" {
   expect refusal(:admin, rejected, state => mark_accepted(edit state)) == rule
 }
 
-test "an edit can't be rewritten, reopened, refreshed twice or made as already accepted" {
-  rule = "an edit is decided once as it was submitted, and refreshed once"
+test "an edit can't be rewritten, reopened or made as already accepted" {
+  rule = "an edit is decided once, as it was submitted"
   rewritten = MassEdit { ..doubling, recipe: Recipe { ..doubling.recipe, filter: "false" } }
   expect refusal(:admin, example(), state => state.edits.put("e", rewritten)) == rule
   expect refusal(:admin, State {}, state => mark_accepted(edit state)) == rule
@@ -134,11 +134,54 @@ test "an edit can't be rewritten, reopened, refreshed twice or made as already a
   var accepted = example()
   mark_accepted(edit accepted)
   expect refusal(:admin, accepted, state => state.edits.put("e", doubling)) == rule
+}
 
-  refreshed = MassEdit { ..doubling, status: :accepted(stamp), refreshed_as: "f" }
-  expect refusal(:analyst, accepted, state => state.edits.put("e", refreshed)) == ""
-  accepted.edits.put("e", MassEdit { ..refreshed, refreshed_as: "g" })
-  expect refusal(:admin, accepted, state => state.edits.put("e", refreshed)) == rule
+fn set_refreshed_as(edit state: State, id: Str, fresh_id: Text?) {
+  state.edits.put(id, MassEdit { ..state.mass_edit(id), refreshed_as: fresh_id })
+}
+
+fn add_fresh_preview(edit state: State, id: Str, fresh_id: Str, status: Status = :pending) {
+  state.edits.put(fresh_id, MassEdit { ..doubling, status, refresh_of: id })
+  set_refreshed_as(edit state, id, fresh_id)
+}
+
+// The edit e was accepted, and has the fresh preview f.
+fn refreshed(status: Status) -> State {
+  var state = example()
+  mark_accepted(edit state)
+  add_fresh_preview(edit state, "e", "f", status)
+  state
+}
+
+const one_fresh_preview = "an edit has one fresh preview, apart from rejected ones"
+
+test "a fresh preview that's pending or was accepted can't be replaced or forgotten" {
+  var before = refreshed(each(:pending, :accepted(stamp)))
+  if before.mass_edit("f").status is :accepted(_) and each(false, true) { before.edits.remove("f") }
+  expect refusal(:admin, before, state => add_fresh_preview(edit state, "e", "g"))
+    == one_fresh_preview
+  expect refusal(:admin, before, state => set_refreshed_as(edit state, "e", none))
+    == one_fresh_preview
+}
+
+test "an edit and its new fresh preview have to name each other" {
+  var before = refreshed(:rejected(stamp))
+  if each(false, true) { set_refreshed_as(edit before, "e", none) }
+  expect refusal(:analyst, before, state => add_fresh_preview(edit state, "e", "g")) == ""
+
+  unnamed = MassEdit { ..doubling, refresh_of: "e" }
+  expect refusal(:admin, before, state => state.edits.put("g", unnamed)) == one_fresh_preview
+  expect refusal(:admin, before, state => set_refreshed_as(edit state, "e", "g"))
+    == one_fresh_preview
+}
+
+test "a rejected fresh preview can't be deleted while its edit names it" {
+  var before = refreshed(:rejected(stamp))
+  expect refusal(:admin, before, state => state.edits.remove("f"))
+    == "a fresh preview that was rejected never stops another, even once it's deleted"
+
+  set_refreshed_as(edit before, "e", none)
+  expect refusal(:admin, before, state => state.edits.remove("f")) == ""
 }
 
 test "a row is set aside only as its edit is accepted, and stays so" {
@@ -156,7 +199,7 @@ type Paperwork = submit | refresh | reject | delete
 fn Paperwork.apply(self, edit state: State) {
   match self {
     :submit => state.edits.put("f", doubling)
-    :refresh => state.edits.put("done", MassEdit { ..state.mass_edit("done"), refreshed_as: "f" })
+    :refresh => add_fresh_preview(edit state, "done", "f")
     :reject => state.edits.put("e", MassEdit { ..doubling, status: :rejected(stamp) })
     :delete => state.edits.remove("done")
   }
