@@ -507,6 +507,24 @@ test "a fresh preview can be rejected and deleted after the edit that it came fr
   })
 }
 
+test "an edit that's already refreshed says so, even if it couldn't be previewed now"
+    with scenarios {
+  with_team((ann, mia) => {
+    ids = add_tickets(mia)
+    id = submit(ann, "priority = 1", [("priority", "1 / (day(today()) - 2)")]).text_at("id")
+    _ = change(mia, ids[0], `{"priority":5}`)
+    _ = accept(mia, id)
+    fresh = refresh(ann, id).text_at("id")
+    wait(day)
+    expect is_already_refreshed(refresh(ann, id))
+
+    _ = reject(ann, fresh)
+    expect refresh(ann, id).status() == 400
+    wait(day)
+    expect refresh(ann, id).status() == 201
+  })
+}
+
 test "after a rejection, a retry saves nothing, and one of two new refreshes wins" with scenarios {
   with_fresh_preview(Refreshed { bo, first, fresh, made, .. } => {
     _ = reject(bo, fresh)

@@ -9,7 +9,7 @@ data Login is Json { name: Text, password: Text }
 data Session is Json { token: Text }
 data Added is Json { ids: List<Text> }
 data Counts is Json { ready: Int, written: Int, set_aside: Int }
-data Edit is Json { id: Text, status: Text, rows: Counts }
+data Edit is Json { id: Text, status: Text, rows: Counts, refreshed_as: Text? }
 data Ticket is Json { priority: Int, due: Text }
 data Record is Json { values: Ticket }
 
@@ -76,23 +76,57 @@ fn expect_due(api: web.Client, id: Str, due: Str) {
 data Page is Json { n: Int }
 data PageRecord is Json { values: Page }
 
-// Previews an edit of 70 small records, which then grow to about 1 MB each. Accepting it would
-// write over 64 MiB. One of its rows has a conflict too. Returns the edit's id and the records'.
-fn outgrown_edit(api: web.Client) -> (Text, List<Text>) {
-  texts = List.filled_by(99, at => "text_{at}")
+const texts = List.filled_by(99, at => "text_{at}")
+
+// Makes a table of 70 small records, and returns their ids.
+fn add_pages(api: web.Client) -> List<Text> {
   var fields = Map.of(texts, name => (name, "text"))
   fields["n"] = "number"
   pages = json.object().put("name", "pages").put("fields", fields).finish()
   if status_of(api, "POST", "/tables", pages) != 201 { panic("the table wasn't made") }
 
   records = json.object().put("records", List.filled_by(70, n => Page { n })).finish()
-  ids = api.post_json<Added>("/tables/pages/records", records).ids
+  api.post_json<Added>("/tables/pages/records", records).ids
+}
+
+// Has an edit set every page aside, and refreshes it. Returns its id and the fresh preview's.
+fn refreshed_edit(api: web.Client, ids: [Text]) -> (Text, Text) {
+  id = add_hundred(api, "text_0 != 'skip'").id
+  for record_id in ids {
+    change_page(api, record_id, `{"values":{"text_0":"changed"}}`)
+  }
+
+  _ = api.post_json<Edit>("/edits/{id}/accept", "\{}")
+  (id, api.post_json<Edit>("/edits/{id}/refresh", "\{}").id)
+}
+
+// The pages have grown too large for one edit since that refresh.
+fn refresh_outgrown_pages(api: web.Client, id: Str, fresh_id: Str, ids: [Text]) {
+  status = status_of(api, "POST", "/edits/{id}/refresh", "\{}")
+  if status != 409 { panic("an edit that's already refreshed got {status}") }
+
+  _ = api.post_json<Edit>("/edits/{fresh_id}/reject", "\{}")
+  if status_of(api, "POST", "/edits/{id}/refresh", "\{}") != 422 { panic("it wasn't refused") }
+  if api.get_json<Edit>("/edits/{id}").refreshed_as is not none { panic("the refresh was saved") }
+
+  for record_id in ids[20..] {
+    _ = status_of(api, "DELETE", "/tables/pages/records/{record_id}", "")
+  }
+
+  if api.post_json<Edit>("/edits/{id}/refresh", "\{}").rows.ready != 20 {
+    panic("the pages that are left weren't previewed")
+  }
+}
+
+// Previews an edit of the pages, which then grow to about 1 MB each. Accepting it would write over
+// 64 MiB. One of its rows has a conflict too. Returns the edit's id.
+fn outgrown_edit(api: web.Client, ids: [Text]) -> Text {
   id = add_hundred(api, "true").id
 
   full = json.object().put("values", Map.of(texts, name => (name, "a".repeat(10_000)))).finish()
   for record_id in ids { change_page(api, record_id, full) }
   change_page(api, ids[0], `{"values":{"n":-1}}`)
-  (id, ids)
+  id
 }
 
 fn add_hundred(api: web.Client, filter: Str) -> Edit {
@@ -185,8 +219,11 @@ fn main() {
     panic("the huge value wasn't refused")
   }
 
+  page_ids = add_pages(api)
+  (refreshed, fresh_of_pages) = refreshed_edit(api, page_ids)
+
   // An accept that's too large writes nothing, in memory or on the disk.
-  (outgrown, page_ids) = outgrown_edit(api)
+  outgrown = outgrown_edit(api, page_ids)
   status = status_of(api, "POST", "/edits/{outgrown}/accept", "\{}")
   if status != 413 { panic("the outgrown edit got {status}") }
   expect_nothing_happened(api, outgrown, page_ids)
@@ -201,5 +238,6 @@ fn main() {
     panic("the smaller edit wasn't written")
   }
 
+  refresh_outgrown_pages(api, refreshed, fresh_of_pages, page_ids)
   if exec.stop(server, :term, 10s) is not :exited(0) { panic("the server didn't stop cleanly") }
 }
