@@ -76,6 +76,9 @@ pub fn of_set_aside(state: State, id: Str, today: Date) -> Selection {
     }
   }
 
+  // Whatever its records and formulas would give now.
+  claim if state.fresh_preview_of(id) is not none { fails error.Error { status: 409, .. } }
+
   recipe = state.mass_edit(id).recipe
   if state.conflicts.count_under(id) == 0 {
     fail error.conflict("the edit has set no rows aside", code: "nothing_set_aside")
