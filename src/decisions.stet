@@ -28,7 +28,10 @@ pub fn submit(edit state: State, id: Str, selected: Selection, by: Stamp) {
 
   state.confirm_schema(selected.recipe.table_name, selected.program.schema)
   if state.previews.count_under(id) != 0 { panic("a new id has no rows") }
-  if selected.refresh_of is some(earlier_id) { mark_refreshed(edit state, earlier_id, id) }
+  if selected.refresh_of is some(earlier_id) {
+    state.check_not_refreshed(earlier_id)  // Another may have been saved since the preview.
+    set_refreshed_as(edit state, earlier_id, id)
+  }
 
   for record_id, preview in selected.rows {
     invariant every other: Text, each: Text {
@@ -60,16 +63,6 @@ spec fn has_rows_of(state: State, id: Text, selected: Selection) -> Bool {
   every record_id: Text {
     state.previews.row((id, record_id)) == selected.rows.get(record_id)
   }
-}
-
-// An edit has one fresh preview, apart from rejected ones. With two of a row, the second would be
-// set aside by the first, and refreshing that would apply the formula to the row twice.
-fn mark_refreshed(edit state: State, id: Str, fresh_id: Str) {
-  if state.fresh_preview_of(id) is not none {
-    fail error.conflict("its rows already have a fresh preview", code: "already_refreshed")
-  }
-
-  set_refreshed_as(edit state, id, fresh_id)
 }
 
 fn set_refreshed_as(edit state: State, id: Str, fresh_id: Text?) {

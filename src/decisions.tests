@@ -122,9 +122,8 @@ test "any history of changes and edits agrees with a plain model" (
         at = Size.of(model.edits.size - 1 - back) else continue
         ModelEdit { example, set_aside, .. } = copy model.edits[at]
         if set_aside.is_empty() { continue }
-        selected = selection.of_set_aside(state, "{at}", today)
         if model.edits[at].is_refreshed {
-          expect save(edit state, selected) fails error.Error { status: 409, .. }
+          expect selection.of_set_aside(state, "{at}", today) fails error.Error { status: 409, .. }
           continue
         }
 
@@ -132,7 +131,7 @@ test "any history of changes and edits agrees with a plain model" (
         var copies = copy model.rows
         copies.retain((id, _) => set_aside.has(id))
         model.edits.push(ModelEdit { example, copies })
-        save(edit state, selected)
+        save(edit state, selection.of_set_aside(state, "{at}", today))
       }
     }
 

@@ -80,6 +80,7 @@ pub fn of_set_aside(state: State, id: Str, today: Date) -> Selection {
   claim if state.fresh_preview_of(id) is not none { fails error.Error { status: 409, .. } }
 
   recipe = state.mass_edit(id).recipe
+  state.check_not_refreshed(id)
   if state.conflicts.count_under(id) == 0 {
     fail error.conflict("the edit has set no rows aside", code: "nothing_set_aside")
   }

@@ -42,6 +42,14 @@ pub fn State.fresh_preview_of(self, id: Str) -> Text? {
   if @edits.get(latest_id)?.status is some(:rejected(_)) { none } else { latest_id }
 }
 
+// An edit has one fresh preview, apart from rejected ones. With two of a row, the second would be
+// set aside by the first, and refreshing that would apply the formula to the row twice.
+pub fn State.check_not_refreshed(self, id: Str) {
+  if @fresh_preview_of(id) is not none {
+    fail error.conflict("its rows already have a fresh preview", code: "already_refreshed")
+  }
+}
+
 pub State is saved_state.Stored {
   keeps_members = true
 
