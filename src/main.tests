@@ -637,6 +637,40 @@ test "whatever fails, a fresh preview is saved whole or not at all, and only onc
   })
 }
 
+test "an accept, a reject, a delete and refreshes that race write each row once" with scenarios {
+  with_fresh_preview(Refreshed { bo, mia, first, fresh, .. } => {
+    _ = simulate(only: [], () => tasks.map_index(4, at => match at {
+      0 => accept(mia, fresh)
+      1 => {
+        _ = reject(bo, fresh)
+        mia.delete("/edits/{fresh}")
+      }
+      else => refresh(bo, first)
+    }))
+
+    _ = refresh(bo, first)
+    edits = bo.get("/edits")
+    for at in 0..edits.int_at("items.size") {
+      id = edits.text_at("items.{at}.id")
+      _ = accept(mia, id)
+      if id != first {
+        expect refresh(bo, id).text_at("error") == "nothing_set_aside"
+      }
+    }
+
+    expect due_dates(bo) == ["2027-03-11", "2027-03-15", "2027-03-16"]
+  })
+}
+
+test "whatever fails as a rejected fresh preview is deleted, its rows can be refreshed"
+    with scenarios {
+  with_fresh_preview(Refreshed { bo, mia, first, fresh, .. } => {
+    _ = reject(bo, fresh)
+    _ = simulate(() => mia.delete("/edits/{fresh}"))
+    expect refresh(bo, first).int_at("rows.ready") == 2
+  })
+}
+
 test "a refresh that's retried gets its first reply, even once the earlier edit is deleted"
     with scenarios {
   with_team((ann, mia) => {

@@ -191,6 +191,10 @@ fn main() {
     panic("the second edit wasn't set aside")
   }
 
+  // Its first fresh preview is rejected and deleted, and the next is accepted.
+  unwanted = api.post_json<Edit>("/edits/{second.id}/refresh", "\{}")
+  _ = api.post_json<Edit>("/edits/{unwanted.id}/reject", "\{}")
+  if status_of(api, "DELETE", "/edits/{unwanted.id}", "") != 204 { panic("it wasn't deleted") }
   fresh = api.post_json<Edit>("/edits/{second.id}/refresh", "\{}")
   _ = api.post_json<Edit>("/edits/{fresh.id}/accept", "\{}")
   expect_due(api, ids[0], "2027-03-02")
