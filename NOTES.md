@@ -1,14 +1,5 @@
 # Notes
 
-## Open questions about the spec
-- **Is a value that was changed, and then changed back, "changed"?** Taken as no. Values are compared, not their histories, since the preview is then still right.
-- **May a manager accept an edit that they submitted?** Taken as yes, since the spec asks for no second person. The edit shows who submitted it and who decided.
-- **Who changes single records?** Taken as any analyst or manager, with no approval. Only mass edits wait for a manager.
-- **Is the fresh preview automatic?** Taken as no. Someone asks for it, and it's a new edit that a manager has to accept too.
-- **What if the set-aside rows have grown too large for one edit?** The refresh gets 422, and they have to be changed singly or by new filters. The alternative is to refresh them in parts.
-- **Do failed rows count toward an edit's limits?** Taken as yes. So `priority > 3` is refused if over 20,000 records have no priority, and has to be written `priority != blank and priority > 3`. The alternative is to list only the first failed rows, and count the rest.
-- **How long are edits kept?** Until a manager deletes them, with no quota, so one analyst's previews can fill the server's memory. The alternative is an expiry, or a limit on each person's pending edits.
-
 ## Rules that must always hold
 1. What's written is exactly what the preview showed, and nothing else in the record changes.
 2. Nobody's change is overwritten or ignored: a row is set aside if a field that its filter or formulas read, or that's being written, has changed since the preview.
@@ -22,6 +13,11 @@
 10. No rejection, by anyone, takes away the chance to preview set-aside rows again.
 
 ## Other rules
+- A value that was changed and then changed back counts as unchanged.
+- A manager may accept their own edit.
+- Analysts and managers change single records with no approval.
+- A fresh preview isn't automatic. Someone asks for it, and it's a new edit that a manager has to accept too.
+- A refresh that's too large for one edit gets 422, saves nothing, and may be tried again.
 - An edit can be refreshed again each time its fresh preview is rejected, even once that one is deleted. While one is pending, and for good once it's accepted, a refresh gets 409 `already_refreshed`. Rows that a fresh preview sets aside are refreshed from it, by the same rules.
 - An edit's `refreshed_as` names its fresh preview that's pending or was accepted, even if that's deleted, and is otherwise null. Every fresh preview keeps its `refresh_of`.
 - If a fresh preview was deleted by a release that allowed only one, nothing shows how it was decided. It counts as accepted.
@@ -30,12 +26,13 @@
 - `today()` is the date in UTC when the preview is made, so a fresh preview has its own.
 - A row is set aside if a field that it writes has changed, even to the value that it would have written.
 - A row whose filter has no result is listed as failed, and not silently left out. Failed rows don't stop the others from being accepted.
-- An edit that selects nothing is still saved. A pending edit never expires.
+- An edit that selects nothing is still saved.
+- An edit, pending or not, is kept until a manager deletes it. There's no expiry and no quota.
 - An operation on constants that has no result, such as `1 / 0`, is refused when it's submitted, even in a branch that's never taken.
 - Texts are compared by code point, so case matters, and `length` counts code points. An empty text isn't a blank.
 - Days and months have to be whole numbers. `add_months` moves a day that the new month lacks to that month's last day.
 - A number with more than 4 places is refused as input, and never rounded.
 - Tables and fields are named by up to 64 of a-z, 0-9 and _, with no digit first and no keyword. A table can't be altered or dropped.
-- If an edit's records grow so much after its preview that accepting would write over 64 MiB, that gets 413 and writes nothing. Reject it, and submit smaller edits.
+- If an edit's records grow so much after its preview that accepting would write over 64 MiB, that gets 413 and writes nothing. Reject it, and submit smaller edits. If it's a fresh preview, refresh the earlier edit again once the records are smaller.
 - A preview has the server's usual 30 seconds, which only very long formulas over a large table can use up. It then gets 503, and saves nothing.
 - An admin can't change their own role or another admin's.
