@@ -40,6 +40,8 @@ A row of a preview looks like this. `seen` has the values that it relies on.
 
 A row is `ready` until its edit is decided, and then `written`, `set_aside` (with a `conflict` that names the changed fields) or `discarded`. One whose filter or formula has no result, as on a division by zero, is `failed`. It has a `problem`, and is never written.
 
+An edit's `refreshed_as` names its fresh preview that's pending or was accepted. If that's null, any rows that it set aside are still to be dealt with, and it can be refreshed.
+
 ## Routes
 
 The roles are guest, analyst, manager and admin, and each includes those before it. Anyone can join, as a guest who can see nothing.
@@ -57,7 +59,7 @@ The roles are guest, analyst, manager and admin, and each includes those before 
 | `GET /edits/:id`, `GET /edits/:id/rows` | analyst | `?status=` picks some of the rows |
 | `POST /edits/:id/accept` | manager | |
 | `POST /edits/:id/reject` | its author, or a manager | |
-| `POST /edits/:id/refresh` | analyst | Makes a new edit from the rows that were set aside |
+| `POST /edits/:id/refresh` | analyst | Makes a new edit from the rows that were set aside, and another if that one is rejected |
 | `DELETE /edits/:id` | manager | Forgets a decided edit, and undoes nothing |
 | `GET /healthz` | anyone | |
 
@@ -81,7 +83,7 @@ A list returns `items` and `next`, and takes `?from=NEXT&limit=100`. An error ha
 
 ## Limits
 
-A table has up to 100 fields, a text 10,000 bytes, and a formula 4,000 bytes and about 60 levels of parentheses. One request adds up to 10,000 records in 8 MiB. An edit has up to 20,000 rows, counting the failed ones, and about 32 MiB of records and results, and a larger one gets 422. Previewing 20,000 rows of a table of 200,000 took about 0.1 s, and so did accepting them.
+A table has up to 100 fields, a text 10,000 bytes, and a formula 4,000 bytes and about 60 levels of parentheses. One request adds up to 10,000 records in 8 MiB. An edit has up to 20,000 rows and about 32 MiB of records and results, counting the failed rows in both, and a larger one gets 422. Previewing 20,000 rows of a table of 200,000 took about 0.1 s, and so did accepting them.
 
 All the data is in memory, and a preview stays there until its edit is deleted. One of 20,000 short rows takes about 10 MB. When memory is full, writes that add data get 507. Give the server 1 GB or more (`STET_MEMORY`), since a full one with 512 MB has no room to delete its largest edits.
 
@@ -104,12 +106,14 @@ Proved for every route, and also checked on every change to the data:
 - Accepting writes nothing but previewed values. Submitting, refreshing, rejecting or deleting an edit changes no record.
 - A field only holds a value of its type, or a blank. The proof starts from an empty store.
 - No route changes a table's fields. Until an edit is deleted, no route changes its preview, or, once it's decided, its status or the rows that it set aside.
+- A fresh preview is only added to an edit that has none, apart from rejected ones. One that was rejected doesn't count against its edit, even once it's deleted.
 
-Apart from those about panics, the proofs are about calls that return. They trust the store, and the role that it gives for the caller. They also rest on four things that are checked as the server runs, and would fail the request: a record that's previewed fits its table, the table's fields are the same when a batch or a preview is saved, a new edit's id is unused, and an edit that's refreshed was accepted.
+Apart from those about panics, the proofs are about calls that return. They trust the store, and the role that it gives for the caller. They also rest on four things that are checked as the server runs, and would fail the request: a record that's previewed fits its table, the table's fields are the same when a batch or a preview is saved, a new edit's id is unused, and an edit that's refreshed was accepted. They take it that a deleted edit's id isn't given out again.
 
 Only tested:
 - That the parser reads a text as this page describes and accepts every valid formula, what the other operators and functions compute, and which problem a failed row reports.
 - The limits, the date that `today()` is given, the other permissions, and that the JSON shows the stored values, with the right statuses and counts.
+- That an edit and all its fresh previews write each record at most once between them, and that rows can really be previewed and written after any rejections. The proofs above cover each step, but not a whole history (src/refreshes.tests).
 - That a retry gets its first reply, and that the time to check a formula is in proportion to its length.
 - That an edit is written whole or not at all through races, crashes and power losses, and that an accept which gets 413 writes nothing and stays pending.
 
