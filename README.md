@@ -85,7 +85,7 @@ A list returns `items` and `next`, and takes `?from=NEXT&limit=100`. An error ha
 
 A table has up to 100 fields, a text 10,000 bytes, and a formula 4,000 bytes and about 60 levels of parentheses. One request adds up to 10,000 records in 8 MiB. An edit has up to 20,000 rows and about 32 MiB of records and results, counting the failed rows in both, and a larger one gets 422. Previewing 20,000 rows of a table of 200,000 took about 0.1 s, and so did accepting them.
 
-All the data is in memory, and a preview stays there until its edit is deleted. One of 20,000 short rows takes about 10 MB. When memory is full, writes that add data get 507. Give the server 1 GB or more (`STET_MEMORY`), since a full one with 512 MB has no room to delete its largest edits.
+All the data is in memory, and a preview stays there until its edit is deleted. One of 20,000 short rows takes about 10 MB. When memory is full, writes that add data get 507. Give the server 1 GB or more (`STET_MEMORY`). Even then, one that's completely full may have no room to reject an edit or delete a large one, and needs a higher limit.
 
 ## What's proved, and what isn't
 
