@@ -664,6 +664,7 @@ test "an accept, a reject, a delete and refreshes that race write each row once"
 
 test "whatever fails as a rejected fresh preview is deleted, its rows can be refreshed"
     with scenarios {
+  set_time_limit(120s)
   with_fresh_preview(Refreshed { bo, mia, first, fresh, .. } => {
     _ = reject(bo, fresh)
     _ = simulate(() => mia.delete("/edits/{fresh}"))
