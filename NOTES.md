@@ -8,9 +8,11 @@
 5. The selection is frozen: a preview never changes, and no record outside it is written.
 6. Only a manager accepts an edit, and it's applied once, all together or not at all.
 7. A field only ever holds a value of its type, or a blank.
-8. Submitting, refreshing, rejecting or deleting an edit changes no record.
+8. Submitting, refreshing, rejecting or deleting an edit changes no record, and nor does asking for its undo.
 9. An edit and all the fresh previews that come from it write each record at most once between them, whatever is refreshed, rejected or deleted, in any order or at the same moment.
 10. No rejection, by anyone, takes away the chance to preview set-aside rows again.
+11. An undo puts back exactly the values that the edit replaced, only in records that still hold all that it wrote, and changes nothing else. It's an edit too, so rules 1, 5 and 6 hold for it.
+12. Each row that an edit wrote is undone at most once, whatever is rejected, deleted or sent at the same moment.
 
 ## Other rules
 - A value that was changed and then changed back counts as unchanged.
@@ -21,8 +23,14 @@
 - An edit can be refreshed again each time its fresh preview is rejected, even once that one is deleted. While one is pending, and for good once it's accepted, a refresh gets 409 `already_refreshed`. Rows that a fresh preview sets aside are refreshed from it, by the same rules.
 - An edit's `refreshed_as` names its fresh preview that's pending or was accepted, even if that's deleted, and is otherwise null. Every fresh preview keeps its `refresh_of`.
 - If a fresh preview was deleted by a release that allowed only one, nothing shows how it was decided. It counts as accepted.
-- Deleting an edit gives up its set-aside rows. A pending fresh preview of them can still be accepted, but there's no other if it's rejected.
+- Deleting an edit gives up its set-aside rows, and the chance to undo it. A pending fresh preview or undo can still be accepted or rejected, but there's no other after it.
 - A fresh preview runs the filter again on the set-aside rows alone, and leaves out those that are deleted or no longer match. Failed rows aren't part of it.
+- Only the fields that an edit wrote matter to its undo, and not those that its filter or formulas read. An undo with only failed rows is still saved.
+- A row stays `undone` for good, even once the undo is deleted, and its edit stays `accepted`.
+- An edit can be undone again each time its undo is decided, either way, for the rows that are still `written`.
+- An undo is refused with 409 and the first of `is_undo`, `undo_pending` and `nothing_to_undo` that applies. Refreshing an undo gets `is_undo`, whatever its status.
+- An accepted fresh preview is undone by itself, and not along with the edit that it came from. Undone rows are never refreshed, and set-aside rows still can be.
+- An edit that fitted the size limits can be undone in one go, however much it made its own records grow. Only growth from other changes since its preview may bring a 422 or a 413.
 - `today()` is the date in UTC when the preview is made, so a fresh preview has its own.
 - A row is set aside if a field that it writes has changed, even to the value that it would have written.
 - A row whose filter has no result is listed as failed, and not silently left out. Failed rows don't stop the others from being accepted.
