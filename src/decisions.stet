@@ -14,7 +14,7 @@ pub fn submit(edit state: State, id: Str, selected: Selection, by: Stamp) {
   claim if succeeds {
     state.edits.row(id) is some(saved)
       and saved.status is :pending
-      and saved.recipe == selected.recipe
+      and saved.source == :formulas(selected.recipe)
       and saved.refresh_of == selected.refresh_of
       and saved.ready == selected.rows.values().count(preview => preview is :ready(_))
       and saved.failed == selected.rows.values().count(preview => preview is :failed(_))
@@ -43,7 +43,7 @@ pub fn submit(edit state: State, id: Str, selected: Selection, by: Stamp) {
 
   ready = selected.rows.count((_, preview) => preview is :ready(_))
   state.edits.insert(id, MassEdit {
-    recipe: selected.recipe,
+    source: :formulas(selected.recipe),
     submitted: by,
     ready,
     failed: selected.rows.size - ready,
@@ -77,7 +77,7 @@ pub fn accept(edit state: State, id: Str, by: Stamp) {
   claim if succeeds { state.edits.row(id)?.status is some(:accepted(_)) }
   claim if succeeds and (old state).edits.row(id) is some(accepted) {
     every name: Text, record_id: Text {
-      if name == accepted.recipe.table_name {
+      if name == accepted.table_name() {
         is_settled(old state, state, id, name, record_id)
       } else {
         state.records.row((name, record_id)) == (old state).records.row((name, record_id))
@@ -86,7 +86,7 @@ pub fn accept(edit state: State, id: Str, by: Stamp) {
   }
 
   pending = pending_edit(state, id)
-  table_name = pending.recipe.table_name
+  table_name = pending.table_name()
   keys = state.previews.keys_in(:under(id))
   for done, key in keys {
     invariant every name: Text, record_id: Text {

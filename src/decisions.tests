@@ -149,7 +149,13 @@ fn rejected_by_an_earlier_release() -> State {
   state.tables.insert("t", Schema { fields })
   state.records.insert(("t", "0"), record_of([0, 1, 2]))
 
-  pending = MassEdit { recipe: Example.swap.recipe(), submitted: stamp, ready: 1, failed: 0 }
+  pending = MassEdit {
+    source: :formulas(Example.swap.recipe()),
+    submitted: stamp,
+    ready: 1,
+    failed: 0,
+  }
+
   state.edits.insert("a", MassEdit { ..pending, status: :accepted(stamp), refreshed_as: "b" })
   state.conflicts.insert(("a", "0"), :changed([1]))
   state.edits.insert("b", MassEdit { ..pending, status: :rejected(stamp), refresh_of: "a" })

@@ -47,12 +47,13 @@ pub fn of_edit(state: State, id: Str) -> EditView {
     }
   }
 
+  :formulas(recipe) = mass_edit.source
   EditView {
     id,
     status,
-    table_name: mass_edit.recipe.table_name,
-    filter: mass_edit.recipe.filter,
-    set: Map.of_pairs(mass_edit.recipe.assignments),
+    table_name: mass_edit.table_name(),
+    filter: recipe.filter,
+    set: Map.of_pairs(recipe.assignments),
     rows,
     submitted: stamp_view(mass_edit.submitted),
     decided,

@@ -119,7 +119,7 @@ data WantedRows is http.Query { status: RowStatus? = none, from: Text = "", limi
 fn list_rows(_: Analyst, request: Request, id: Str, wanted: WantedRows) -> Response {
   paging.respond(database.read(request, state => {
     found = state.mass_edit(id)
-    schema = state.schema(found.recipe.table_name)
+    schema = state.schema(found.table_name())
     state.previews.all().under(id).page(wanted.from, wanted.limit, ((_, record_id), preview) => {
       conflict = state.conflicts.get((id, record_id))
       status = edit_views.row_status(found.status, preview, conflict)

@@ -715,6 +715,39 @@ test "a preview and what it read survive a power loss" with scenarios {
   })
 }
 
+// The last release without undo wrote this. The table `pairs` had the numbers `a` and `b`, and two
+// records. An edit that swaps them was accepted. It wrote the first record, whose `a` was 1 and
+// whose `b` was blank, and set the second aside. That one has a pending fresh preview.
+const journal_before_undo: [u8] = embed "../test/data/before_undo.journal"
+
+// A test can't check a password that the real program hashed, so this adds another admin.
+fn with_data_before_undo(scenario: fn(TestClient)) {
+  settings: List<Str> = ["ADMIN_NAME=mia", "ADMIN_PASSWORD=mia password"]
+  scenarios.run(main, settings: settings, files: [("data/state.1", journal_before_undo)], () => {
+    login = anonymous().post("/login", "name=mia&password=mia+password", :form)
+    scenario(as_user("mia").with_login(login))
+  })
+}
+
+fn pair(client: TestClient, at: Int) -> Text {
+  client.get("/tables/pairs/records").json_at("items.{at}.values")
+}
+
+test "the edits that an earlier release saved are as it left them" with scenarios {
+  with_data_before_undo(mia => {
+    edits = mia.get("/edits")
+    (fresh, swap) = (edits.text_at("items.0.id"), edits.text_at("items.1.id"))
+    expect edits.text_at("items.1.table") == "pairs" and edits.text_at("items.1.filter") == "true"
+    expect edits.json_at("items.1.set") == `{"a":"b","b":"a"}`
+    expect edits.text_at("items.1.submitted.by") == "root"
+    expect edits.int_at("items.1.rows.written") == 1 and edits.int_at("items.1.rows.set_aside") == 1
+    expect edits.text_at("items.0.refresh_of") == swap and refreshed_as(mia, swap) == fresh
+
+    _ = accept(mia, fresh)
+    expect pair(mia, 0) == `{"a":null,"b":1}` and pair(mia, 1) == `{"a":null,"b":3}`
+  })
+}
+
 // Takes each step on the server and in a plain model. The tables t and t2 have the same fields, so
 // an edit that strayed into the other one would be noticed.
 type History {

@@ -1,8 +1,12 @@
 // A mass edit as it's stored. Its rows are kept beside it, in the State's `previews` and
 // `conflicts`.
+import server/store
 
 // What the analyst submitted. Each assignment is a field's name and a formula.
 pub data Recipe { table_name: Text, filter: Text, assignments: List<(Text, Text)> }
+
+// Where an edit's rows come from.
+pub type Source = formulas(Recipe)
 
 // Who did something, and when.
 pub data Stamp { member_id: Text, name: Text, at: Moment }
@@ -11,7 +15,7 @@ pub type Status = pending | accepted(Stamp) | rejected(Stamp)
 
 // `ready` and `failed` count the preview's rows.
 pub data MassEdit {
-  recipe: Recipe,
+  source: Source,
   submitted: Stamp,
   ready: Size,
   failed: Size,
@@ -19,3 +23,37 @@ pub data MassEdit {
   refresh_of: Text? = none,    // the edit whose set-aside rows this one previews again
   refreshed_as: Text? = none,  // its latest fresh preview, which may have been rejected
 }
+
+pub fn MassEdit.table_name(self) -> Text {
+  match @source {
+    :formulas(recipe) => recipe.table_name
+  }
+}
+
+pub MassEdit is store.Row {
+  version = 2
+  fn upgrade(take old: MassEditV1) -> MassEdit {
+    MassEdit {
+      source: :formulas(old.recipe),
+      submitted: old.submitted,
+      ready: old.ready,
+      failed: old.failed,
+      status: old.status,
+      refresh_of: old.refresh_of,
+      refreshed_as: old.refreshed_as,
+    }
+  }
+}
+
+// An edit as it was saved when every edit had formulas.
+data MassEditV1 {
+  recipe: Recipe,
+  submitted: Stamp,
+  ready: Size,
+  failed: Size,
+  status: Status = :pending,
+  refresh_of: Text? = none,
+  refreshed_as: Text? = none,
+}
+
+pub MassEditV1 is store.Row

@@ -62,7 +62,8 @@ pub fn of_table(
 pub fn of_set_aside(state: State, id: Str, today: Date) -> Selection {
   claim if succeeds {
     state.edits.row(id) is some(earlier)
-      and result.is_for(state, earlier.recipe, today)
+      and earlier.source is :formulas(recipe)
+      and result.is_for(state, recipe, today)
       and result.refresh_of == id
   }
 
@@ -79,7 +80,7 @@ pub fn of_set_aside(state: State, id: Str, today: Date) -> Selection {
   // Whatever its records and formulas would give now.
   claim if state.fresh_preview_of(id) is not none { fails error.Error { status: 409, .. } }
 
-  recipe = state.mass_edit(id).recipe
+  :formulas(recipe) = state.mass_edit(id).source
   state.check_not_refreshed(id)
   if state.conflicts.count_under(id) == 0 {
     fail error.conflict("the edit has set no rows aside", code: "nothing_set_aside")

@@ -186,7 +186,7 @@ pub spec fn State.is_valid(self) -> Bool {
     and every id: Text, record_id: Text {
       if @previews.row((id, record_id)) is some(preview) {
         @edits.row(id) is some(owner)
-          and @tables.row(owner.recipe.table_name) is some(schema)
+          and @tables.row(owner.table_name()) is some(schema)
           and preview.fits(schema)
       }
     }
@@ -216,11 +216,11 @@ fn is_acceptance(old_edit: MassEdit?, new_edit: MassEdit?) -> Bool {
 
 // This doesn't call `Plan.settle`, so that a mistake there can't be repeated here.
 fn writes_only_previewed_values(before: State, after: State, id: Str) -> Bool {
-  accepted = before.edits.get(id) else return false
+  edited_table = before.edits.get(id)?.table_name() else return false
   after.records.all_changes(before.records, ((table_name, record_id), old_record, new_record) => {
     (some(was), some(new)) = (old_record, new_record) else return false
     some(:ready(plan)) = before.previews.get((id, record_id)) else return false
-    table_name == accepted.recipe.table_name
+    table_name == edited_table
       and plan.seen.all(cell => was.values.get(cell.column) == cell.value)
       and every column, value in new.values {
         match plan.writes.first_where(write => write.column == column) {

@@ -11,12 +11,8 @@ fn counter(n: Number) -> Record { Record { values: [:number(n)] } }
 
 const stamp = Stamp { member_id: "someone", name: "Someone", at: Moment.epoch() }
 
-const doubling = MassEdit {
-  recipe: Recipe { table_name: "t", filter: "true", assignments: [("n", "n * 2")] },
-  submitted: stamp,
-  ready: 1,
-  failed: 0,
-}
+const recipe = Recipe { table_name: "t", filter: "true", assignments: [("n", "n * 2")] }
+const doubling = MassEdit { source: :formulas(recipe), submitted: stamp, ready: 1, failed: 0 }
 
 // The preview of a record that goes from 1 to `n`.
 fn one_to(n: Number) -> Preview {
@@ -127,7 +123,7 @@ test "a rejected edit stays rejected, and a pending one can't be deleted" {
 
 test "an edit can't be rewritten, reopened or made as already accepted" {
   rule = "an edit is decided once, as it was submitted"
-  rewritten = MassEdit { ..doubling, recipe: Recipe { ..doubling.recipe, filter: "false" } }
+  rewritten = MassEdit { ..doubling, source: :formulas(Recipe { ..recipe, filter: "false" }) }
   expect refusal(:admin, example(), state => state.edits.put("e", rewritten)) == rule
   expect refusal(:admin, State {}, state => mark_accepted(edit state)) == rule
 
