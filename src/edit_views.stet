@@ -65,7 +65,7 @@ pub fn of_edit(state: State, id: Str) -> EditView {
 pub type RowStatus = ready | failed | written | set_aside | discarded
 
 pub fn row_status(status: Status, preview: Preview, conflict: Conflict?) -> RowStatus {
-  if preview is :failed(_) { return :failed }
+  if preview is not :ready(_) { return :failed }
 
   match status {
     :pending => :ready
@@ -76,8 +76,8 @@ pub fn row_status(status: Status, preview: Preview, conflict: Conflict?) -> RowS
 
 data WriteView is Json { value: json.Tree, reads: List<Text> }
 
-// `formula` is "filter", or "set." and a field's name.
-data ProblemView is Json { formula: Text, code: Text, message: Text }
+// `formula` is "filter", or "set." and a field's name. An undo's problem has none.
+data ProblemView is Json { formula: Text? = none, code: Text, message: Text }
 
 type Reason = deleted | changed
 data ConflictView is Json { reason: Reason, fields: List<Text>? = none }
@@ -113,6 +113,21 @@ pub fn of_row(
       status,
       seen: cells_view(schema, failure.seen),
       problem: problem_view(schema, failure),
+    }
+    :blocked(:record_deleted) => RowView {
+      record,
+      status,
+      seen: Map(),
+      problem: ProblemView { code: "record_deleted", message: "the record has been deleted" },
+    }
+    :blocked(:changed_since(cells)) => RowView {
+      record,
+      status,
+      seen: cells_view(schema, cells),
+      problem: ProblemView {
+        code: "changed_since",
+        message: "a field that was written has changed",
+      },
     }
   }
 }

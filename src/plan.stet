@@ -1,4 +1,5 @@
-// What a mass edit does to one record: the preview, and later whether that preview still stands.
+// What a mass edit does to one record: the preview, later whether that preview still stands, and
+// how to take it back.
 import ./formula { Formula, agree_on, is_typed, looks_at, meaning }
 import ./operations { Problem }
 import ./schema { Cell, Column, Record, Schema }
@@ -37,7 +38,11 @@ pub data Plan { filter_reads: List<Column>, writes: List<Write>, seen: List<Cell
 // formula had read.
 pub data Failure { column: Column?, problem: Problem, seen: List<Cell> }
 
-pub type Preview = ready(Plan) | failed(Failure)
+// Why a row can't be undone. The cells are the written fields that differ, as they are now.
+pub type Obstacle = record_deleted | changed_since(List<Cell>)
+
+// Only an undo has `blocked` rows, which clients see as failed.
+pub type Preview = ready(Plan) | failed(Failure) | blocked(Obstacle)
 
 // Returns none if the filter leaves the record out.
 pub fn Program.preview(self, record: Record) -> Preview? {
@@ -138,6 +143,27 @@ pub fn Plan.settle(self, current: Record?) -> Outcome {
     column: write.column,
     value: write.value,
   })))
+}
+
+// Previews the undo of a plan that was written, for the record as it is now.
+pub fn Plan.preview_undo(self, current: Record?) -> Preview {
+  record = current else return :blocked(:record_deleted)
+  changed = @writes.filter(write => record.values[write.column] != write.value)
+  if not changed.is_empty() {
+    return :blocked(:changed_since(record.cells(changed.map(write => write.column))))
+  }
+
+  writes =
+    @writes.map(Write { column, .. } => Write { column, value: @replaced(column), reads: [] })
+  seen = @writes.map(write => Cell { column: write.column, value: write.value })
+  :ready(Plan { filter_reads: [], writes, seen })
+}
+
+// A plan is only written to a record that has the values it saw, so this is what was overwritten.
+fn Plan.replaced(self, column: Column) -> Value {
+  cell = @seen.first_where(each => each.column == column)
+    else panic("a plan has seen each field that it writes")
+  cell.value
 }
 
 // Whether each value that would be written is of its field's type, or blank.

@@ -159,6 +159,8 @@ fn preview_bytes(preview: Preview) -> Int {
       + 8 * plan.filter_reads.size
       + plan.writes.sum(write => 16 + value_bytes(write.value) + 8 * write.reads.size)
     :failed(failure) => cell_bytes(failure.seen)
+    :blocked(:changed_since(cells)) => cell_bytes(cells)
+    :blocked(:record_deleted) => 0
   }
 }
 
