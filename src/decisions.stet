@@ -2,8 +2,8 @@
 import error
 import ./access { Role }
 import ./formula { meaning }
-import ./mass_edit { MassEdit, Stamp }
-import ./plan { Program, is_result_of }
+import ./mass_edit { MassEdit, Source, Stamp, Undo }
+import ./plan { Preview, Program, is_result_of }
 import ./schema { Column, Record }
 import ./selection { Selection }
 import ./state { State }
@@ -27,13 +27,42 @@ pub fn submit(edit state: State, id: Str, selected: Selection, by: Stamp) {
   }
 
   state.confirm_schema(selected.recipe.table_name, selected.program.schema)
-  if state.previews.count_under(id) != 0 { panic("a new id has no rows") }
   if selected.refresh_of is some(earlier_id) {
     state.check_not_refreshed(earlier_id)  // Another may have been saved since the preview.
     set_refreshed_as(edit state, earlier_id, id)
   }
 
-  for record_id, preview in selected.rows {
+  add_pending(edit state, id, :formulas(selected.recipe), selected.rows, by, selected.refresh_of)
+}
+
+// Previews an edit's undo, and saves that as a pending edit under a new id. Unlike other previews,
+// it's made in the change that saves it. It runs no formula, so it's quick, and no other undo can
+// take its rows in between.
+pub fn submit_undo(edit state: State, id: Str, original_id: Str, by: Stamp) {
+  table_name = state.recipe_of(original_id).table_name
+  if state.pending_undo_of(original_id) is not none {
+    fail error.conflict("the edit already has a pending undo", code: "undo_pending")
+  }
+
+  rows = selection.of_written(state, original_id)
+  if rows.is_empty() {
+    fail error.conflict("the edit has no written rows", code: "nothing_to_undo")
+  }
+
+  state.edits.put(original_id, MassEdit { ..state.mass_edit(original_id), latest_undo: id })
+  add_pending(edit state, id, :undo(Undo { table_name, original_id }), rows, by)
+}
+
+fn add_pending(
+  edit state: State,
+  id: Str,
+  source: Source,
+  rows: Map<Text, Preview>,
+  by: Stamp,
+  refresh_of: Text? = none,
+) {
+  if state.previews.count_under(id) != 0 { panic("a new id has no rows") }
+  for record_id, preview in rows {
     invariant every other: Text, each: Text {
       other == id or state.previews.row((other, each)) == (old state).previews.row((other, each))
     }
@@ -41,13 +70,13 @@ pub fn submit(edit state: State, id: Str, selected: Selection, by: Stamp) {
     state.previews.insert((id, record_id), preview)
   }
 
-  ready = selected.rows.count((_, preview) => preview is :ready(_))
+  ready = rows.count((_, preview) => preview is :ready(_))
   state.edits.insert(id, MassEdit {
-    source: :formulas(selected.recipe),
+    source,
     submitted: by,
     ready,
-    failed: selected.rows.size - ready,
-    refresh_of: selected.refresh_of,
+    failed: rows.size - ready,
+    refresh_of,
   })
 }
 

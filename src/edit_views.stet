@@ -24,13 +24,15 @@ pub data EditView {
   id: Text,
   status: EditStatus,
   table_name: Text,
-  filter: Text,
-  set: Map<Text, Text>,
+  filter: Text?,
+  set: Map<Text, Text>?,
   rows: Counts,
   submitted: StampView,
   decided: StampView?,
   refresh_of: Text?,
   refreshed_as: Text??,  // Always there, so a none inside it is shown as null.
+  undo_of: Text?,
+  pending_undo: Text??,  // Always there too.
 }
 
 pub EditView is Json { table_name as "table" }
@@ -47,18 +49,24 @@ pub fn of_edit(state: State, id: Str) -> EditView {
     }
   }
 
-  :formulas(recipe) = mass_edit.source
+  (filter, set): (Text?, Map<Text, Text>?) = match mass_edit.source {
+    :formulas(recipe) => (recipe.filter, Map.of_pairs(recipe.assignments))
+    :undo(_) => (none, none)
+  }
+
   EditView {
     id,
     status,
     table_name: mass_edit.table_name(),
-    filter: recipe.filter,
-    set: Map.of_pairs(recipe.assignments),
+    filter,
+    set,
     rows,
     submitted: stamp_view(mass_edit.submitted),
     decided,
     refresh_of: mass_edit.refresh_of,
     refreshed_as: some(state.fresh_preview_of(id)),
+    undo_of: mass_edit.undo_of(),
+    pending_undo: some(state.pending_undo_of(id)),
   }
 }
 

@@ -22,6 +22,7 @@ pub fn add_routes(edit router: http.Router<Text>) {
     group.write("POST /edits", submit)
     group.write("POST /edits/:id/accept", accept)
     group.write("POST /edits/:id/refresh", refresh)
+    group.write("POST /edits/:id/undo", undo)
     group.write("POST /edits/:id/reject", reject)
     group.write("DELETE /edits/:id", delete)
   })
@@ -73,6 +74,14 @@ fn first_reply(analyst: Analyst, request: Request) -> Response? {
   })
 
   if reply.is_repeat { reply } else { none }
+}
+
+fn undo(analyst: Analyst, request: Request, id: Str) -> Response {
+  database.write(request, analyst.caller, (state, tx) => {
+    undo_id = tx.new_id()
+    decisions.submit_undo(edit state, undo_id, id, stamp(tx))
+    Created(edit_views.of_edit(state, undo_id)).respond()
+  })
 }
 
 fn accept(manager: Manager, request: Request, id: Str) -> Response {

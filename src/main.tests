@@ -715,6 +715,153 @@ test "a preview and what it read survive a power loss" with scenarios {
   })
 }
 
+fn undo(client: TestClient, id: Str) -> Reply { client.post("/edits/{id}/undo", "") }
+
+// The field has to be there, even if it's null.
+fn pending_undo(client: TestClient, id: Str) -> Text? {
+  json.decode<Text?>(client.get("/edits/{id}").json_at("pending_undo"))
+}
+
+fn is_refused(reply: Reply, code: Str) -> Bool {
+  reply.status() == 409 and reply.text_at("error") == code
+}
+
+// Each ticket's status, and the month and day that it's due.
+fn standings(client: TestClient) -> List<Text> {
+  records = client.get("/tables/tickets/records")
+  List.filled_by(records.int_at("items.size"), at => {
+    values = "items.{at}.values"
+    "{records.text_at("{values}.status")} {records.text_at("{values}.due").trim_prefix("2027-")}"
+  })
+}
+
+const all_open: List<Text> = ["open 03-10", "open 03-10", "open 03-10", "open 03-10"]
+const two_moved: List<Text> = ["moved 03-11", "moved 03-12", "open 03-10", "open 03-10"]
+
+// The accepted edit `moving` wrote the first two tickets, set the third aside and failed on the
+// last.
+data Moved { ann: TestClient, mia: TestClient, ids: List<Text>, moving: Text }
+
+fn with_moved_tickets(scenario: fn(Moved)) {
+  with_team((ann, mia) => {
+    expect mia.post("/tables", tickets).status() == 201
+    ids = ["1", "2", "3", "null"].map(priority => {
+      record = `{"status":"open","due":"2027-03-10","priority":` + priority + "}"
+      ann.post("/tables/tickets/records", "\{\"records\":[{record}]}").text_at("ids.0")
+    })
+
+    set: List<(Text, Text)> = [("status", "'moved'"), ("due", "due + priority")]
+    moving = submit(ann, "status = 'open'", set).text_at("id")
+    _ = change(ann, ids[2], `{"priority":6}`)
+    _ = accept(mia, moving)
+    expect standings(ann) == two_moved
+    scenario(Moved { ann, mia, ids, moving })
+  })
+}
+
+test "an undo is a pending edit of the written rows, whatever else has changed" with scenarios {
+  with_moved_tickets(Moved { ann, ids, moving, .. } => {
+    _ = change(ann, ids[0], `{"priority":9}`)
+    expect pending_undo(ann, moving) is none
+    made = undo(ann, moving)
+    id = made.text_at("id")
+    expect made.status() == 201 and made.text_at("status") == "pending"
+    expect made.text_at("undo_of") == moving and made.text_at("table") == "tickets"
+    expect not made.body.contains(`"filter"`) and not made.body.contains(`"set"`)
+    expect made.int_at("rows.ready") == 2 and made.int_at("rows.failed") == 0
+    expect ann.get("/edits").json_at("items.0") == made.body
+    expect standings(ann) == two_moved
+
+    rows = ann.get("/edits/{id}/rows")
+    expect rows.int_at("items.size") == 2 and rows.text_at("items.0.record") == ids[0]
+    expect rows.json_at("items.0.seen") == `{"status":"moved","due":"2027-03-11"}`
+    expect rows.json_at("items.0.filter_reads") == "[]"
+    expect rows.json_at("items.0.set")
+      == `{"status":{"value":"open","reads":[]},"due":{"value":"2027-03-10","reads":[]}}`
+
+    expect pending_undo(ann, moving) == id and pending_undo(ann, id) is none
+    expect is_refused(undo(ann, moving), "undo_pending")
+    expect is_refused(undo(ann, id), "is_undo") and is_refused(refresh(ann, id), "is_undo")
+  })
+}
+
+test "an edit that's pending, rejected or wrote nothing has nothing to undo" with scenarios {
+  with_team((ann, mia) => {
+    _ = add_tickets(mia)
+    (first, second, third) = (push_back(ann), push_back(ann), push_back(ann))
+    expect is_refused(undo(ann, first), "nothing_to_undo")
+    _ = accept(mia, first)
+    expect accept(mia, second).int_at("rows.set_aside") == 2
+    _ = reject(ann, third)
+    for id in [second, third] { expect is_refused(undo(ann, id), "nothing_to_undo") }
+    expect undo(ann, "unknown").status() == 404
+    expect ann.get("/edits").int_at("items.size") == 3
+  })
+}
+
+test "an undo's row fails if its record has changed or gone" with scenarios {
+  with_moved_tickets(Moved { ann, mia, ids, moving } => {
+    _ = change(ann, ids[1], `{"due":"2027-04-01"}`)
+    id = undo(ann, moving).text_at("id")
+    rows = ann.get("/edits/{id}/rows")
+    expect rows.text_at("items.0.status") == "ready" and rows.text_at("items.1.status") == "failed"
+    expect rows.text_at("items.1.problem.code") == "changed_since"
+    expect rows.json_at("items.1.seen") == `{"due":"2027-04-01"}`
+
+    _ = ann.delete("/tables/tickets/records/{ids[0]}")
+    expect accept(mia, id).int_at("rows.set_aside") == 1
+    expect ann.get("/edits/{id}/rows").json_at("items.0.conflict") == `{"reason":"deleted"}`
+    expect standings(ann)[0] == "moved 04-01"
+    expect is_refused(refresh(ann, id), "is_undo")
+
+    again = undo(ann, moving)
+    expect again.status() == 201 and again.int_at("rows.failed") == 2
+    failed = ann.get("/edits/{again.text_at("id")}/rows?status=failed")
+    expect failed.text_at("items.0.problem.code") == "record_deleted"
+    expect failed.json_at("items.0.seen") == "\{}"
+    expect failed.text_at("items.1.problem.code") == "changed_since"
+  })
+}
+
+test "an edit can be undone once a later edit of its records has been" with scenarios {
+  with_moved_tickets(Moved { ann, mia, moving, .. } => {
+    later = submit(ann, "status = 'moved'", [("due", "due + 7")]).text_at("id")
+    _ = accept(mia, later)
+    early = undo(ann, moving)
+    expect early.int_at("rows.failed") == 2 and early.int_at("rows.ready") == 0
+    expect reject(ann, early.text_at("id")).status() == 200
+
+    _ = accept(mia, undo(ann, later).text_at("id"))
+    expect standings(ann) == two_moved
+    _ = accept(mia, undo(ann, moving).text_at("id"))
+    expect standings(ann) == all_open
+  })
+}
+
+test "an undo is retried and raced like any edit, and outlasts its original" with scenarios {
+  with_moved_tickets(Moved { ann, mia, moving, .. } => {
+    retrying = ann.with_header("idempotency-key", "k")
+    made = undo(retrying, moving)
+    expect reject(ann, made.text_at("id")).status() == 200
+    again = undo(retrying, moving)
+    expect (again.status(), again.body) == (201, made.body)
+    expect ann.get("/edits").int_at("items.size") == 2
+
+    replies = simulate(only: [], () => {
+      tasks.map_index(2, at => undo(ann.with_header("idempotency-key", "new{at}"), moving))
+    })
+
+    expect replies.count(reply => reply.status() == 201) == 1
+    expect replies.count(reply => is_refused(reply, "undo_pending")) == 1
+
+    id = pending_undo(ann, moving) else panic("one was saved")
+    expect mia.delete("/edits/{moving}").status() == 204
+    expect undo(ann, moving).status() == 404
+    expect accept(mia, id).int_at("rows.written") == 2
+    expect standings(ann) == all_open
+  })
+}
+
 // The last release without undo wrote this. The table `pairs` had the numbers `a` and `b`, and two
 // records. An edit that swaps them was accepted. It wrote the first record, whose `a` was 1 and
 // whose `b` was blank, and set the second aside. That one has a pending fresh preview.
@@ -745,6 +892,14 @@ test "the edits that an earlier release saved are as it left them" with scenario
 
     _ = accept(mia, fresh)
     expect pair(mia, 0) == `{"a":null,"b":1}` and pair(mia, 1) == `{"a":null,"b":3}`
+  })
+}
+
+test "an edit that an earlier release accepted can be undone" with scenarios {
+  with_data_before_undo(mia => {
+    swap = mia.get("/edits").text_at("items.1.id")
+    expect accept(mia, undo(mia, swap).text_at("id")).int_at("rows.written") == 1
+    expect pair(mia, 0) == `{"a":1,"b":null}` and pair(mia, 1) == `{"a":3,"b":null}`
   })
 }
 
@@ -966,6 +1121,7 @@ fn set_up_team(name: Str) -> Customer {
   expect analyst.patch("/tables/{name}/records/{ids[0]}", changes).status() == 200
   for id in edits[..2] { expect accept(manager, id).status() == 200 }
   expect refresh(analyst, edits[0]).status() == 201
+  expect undo(analyst, edits[0]).status() == 201
   expect submit(analyst, "true", [("title", "status"), ("status", "title")], name).status() == 201
   expect reject(analyst, push_back(analyst, name)).status() == 200
   pair = `{"records":[{"title":"Chair"},{"title":"Lamp"}]}`

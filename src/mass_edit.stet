@@ -5,8 +5,11 @@ import server/store
 // What the analyst submitted. Each assignment is a field's name and a formula.
 pub data Recipe { table_name: Text, filter: Text, assignments: List<(Text, Text)> }
 
+// An undo has its own copy of the table's name, since the original may be deleted.
+pub data Undo { table_name: Text, original_id: Text }
+
 // Where an edit's rows come from.
-pub type Source = formulas(Recipe)
+pub type Source = formulas(Recipe) | undo(Undo)
 
 // Who did something, and when.
 pub data Stamp { member_id: Text, name: Text, at: Moment }
@@ -22,12 +25,18 @@ pub data MassEdit {
   status: Status = :pending,
   refresh_of: Text? = none,    // the edit whose set-aside rows this one previews again
   refreshed_as: Text? = none,  // its latest fresh preview, which may have been rejected
+  latest_undo: Text? = none,   // which may have been decided, or deleted
 }
 
 pub fn MassEdit.table_name(self) -> Text {
   match @source {
     :formulas(recipe) => recipe.table_name
+    :undo(undo) => undo.table_name
   }
+}
+
+pub fn MassEdit.undo_of(self) -> Text? {
+  if @source is :undo(undo) { undo.original_id } else { none }
 }
 
 pub MassEdit is store.Row {

@@ -1,4 +1,4 @@
-// Checks a recipe's formulas, and previews them on a table's records.
+// Checks a recipe's formulas and previews them on a table's records, or previews an edit's undo.
 import error
 import time { Date }
 import ./failures
@@ -80,7 +80,7 @@ pub fn of_set_aside(state: State, id: Str, today: Date) -> Selection {
   // Whatever its records and formulas would give now.
   claim if state.fresh_preview_of(id) is not none { fails error.Error { status: 409, .. } }
 
-  :formulas(recipe) = state.mass_edit(id).source
+  recipe = state.recipe_of(id)
   state.check_not_refreshed(id)
   if state.conflicts.count_under(id) == 0 {
     fail error.conflict("the edit has set no rows aside", code: "nothing_set_aside")
@@ -103,6 +103,21 @@ pub fn of_set_aside(state: State, id: Str, today: Date) -> Selection {
   }
 
   selection
+}
+
+// Previews the undo of each of an edit's written rows, by the record's id.
+pub fn of_written(state: State, id: Str) -> Map<Text, Preview> {
+  original = state.mass_edit(id)
+  var rows = Map<Text, Preview>()
+  if original.status is not :accepted(_) { return rows }
+
+  table_name = original.table_name()
+  for (_, record_id) in state.previews.keys_in(:under(id)) {
+    plan = state.written_plan(id, record_id) else continue
+    rows[record_id] = plan.preview_undo(state.records.get((table_name, record_id)))
+  }
+
+  rows
 }
 
 // Whether its row for this id is the record's preview. It has none if there's no such record, or

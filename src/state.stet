@@ -3,8 +3,8 @@ import error
 import server/saved_state { Tx }
 import server/store
 import ./access { Role }
-import ./mass_edit { MassEdit }
-import ./plan { Conflict, Preview }
+import ./mass_edit { MassEdit, Recipe }
+import ./plan { Conflict, Plan, Preview }
 import ./schema { Record, Schema }
 
 pub type State {
@@ -35,6 +35,13 @@ pub fn State.mass_edit(self, id: Str) -> MassEdit {
   @edits.get(id) else fail error.not_found("there's no such edit")
 }
 
+// Fails for an undo, which has no recipe, and can't be refreshed or undone.
+pub fn State.recipe_of(self, id: Str) -> Recipe {
+  :formulas(recipe) = @mass_edit(id).source
+    else fail error.conflict("an undo can't be undone or refreshed", code: "is_undo")
+  recipe
+}
+
 // The edit's fresh preview that's pending or was accepted. If it has none, it can be refreshed. One
 // that has been deleted counts as accepted, since deleting a rejected one clears `refreshed_as`.
 pub fn State.fresh_preview_of(self, id: Str) -> Text? {
@@ -48,6 +55,17 @@ pub fn State.check_not_refreshed(self, id: Str) {
   if @fresh_preview_of(id) is not none {
     fail error.conflict("its rows already have a fresh preview", code: "already_refreshed")
   }
+}
+
+pub fn State.pending_undo_of(self, id: Str) -> Text? {
+  latest_id = try @edits.get(id)?.latest_undo
+  if @edits.get(latest_id)?.status is some(:pending) { latest_id } else { none }
+}
+
+// What an accepted edit wrote to this record, or none if its row isn't `written`.
+pub fn State.written_plan(self, id: Str, record_id: Str) -> Plan? {
+  some(:ready(plan)) = @previews.get((id, record_id)) else return none
+  if @conflicts.has((id, record_id)) { none } else { plan }
 }
 
 pub State is saved_state.Stored {
@@ -197,7 +215,9 @@ pub proof fn new_state_is_valid() { claim State {}.is_valid() }
 fn is_next_step(was: MassEdit, new: MassEdit) -> Bool {
   match was.status {
     :pending => new == MassEdit { ..was, status: new.status }
-    :accepted(_) => new == MassEdit { ..was, refreshed_as: new.refreshed_as }
+    :accepted(_) => {
+      new == MassEdit { ..was, refreshed_as: new.refreshed_as, latest_undo: new.latest_undo }
+    }
     :rejected(_) => false
   }
 }
