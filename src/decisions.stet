@@ -100,7 +100,8 @@ fn set_refreshed_as(edit state: State, id: Str, fresh_id: Text?) {
   state.edits.put(id, MassEdit { ..earlier, refreshed_as: fresh_id })
 }
 
-// Writes each ready row whose preview still stands, and sets the other ready rows aside.
+// Writes each ready row whose preview still stands, and sets the other ready rows aside. Each row
+// that an undo writes is marked undone in the original, unless that has been deleted.
 pub fn accept(edit state: State, id: Str, by: Stamp) {
   claim succeeds == ((old state).edits.row(id)?.status is some(:pending))
   claim if succeeds { state.edits.row(id)?.status is some(:accepted(_)) }
@@ -134,7 +135,12 @@ pub fn accept(edit state: State, id: Str, by: Stamp) {
     some(:ready(plan)) = state.previews.get(key) else continue
     record_key = (table_name, key.1)
     match plan.settle(state.records.get(record_key)) {
-      :written(record) => state.records.put(record_key, record)
+      :written(record) => {
+        state.records.put(record_key, record)
+        if pending.undo_of() is some(original_id) and state.edits.has(original_id) {
+          state.undone.insert((original_id, key.1), id)
+        }
+      }
       :set_aside(conflict) => state.conflicts.put(key, conflict)
     }
   }
@@ -245,6 +251,7 @@ pub fn forget(edit state: State, id: Str) {
 
   _ = state.previews.remove_range(:under(id))
   _ = state.conflicts.remove_range(:under(id))
+  _ = state.undone.remove_range(:under(id))
   state.edits.remove(id)
 }
 

@@ -16,6 +16,7 @@ data Counts is Json {
   written: Int = 0,
   set_aside: Int = 0,
   discarded: Int = 0,
+  undone: Int = 0,
 }
 
 type EditStatus = pending | accepted | rejected
@@ -45,7 +46,9 @@ pub fn of_edit(state: State, id: Str) -> EditView {
     :rejected(by) => (:rejected, stamp_view(by), Counts { failed, discarded: ready })
     :accepted(by) => {
       set_aside = state.conflicts.count_under(id)
-      (:accepted, stamp_view(by), Counts { failed, written: ready - set_aside, set_aside })
+      undone = state.undone.count_under(id)
+      written = ready - set_aside - undone
+      (:accepted, stamp_view(by), Counts { failed, written, set_aside, undone })
     }
   }
 
@@ -70,14 +73,20 @@ pub fn of_edit(state: State, id: Str) -> EditView {
   }
 }
 
-pub type RowStatus = ready | failed | written | set_aside | discarded
+pub type RowStatus = ready | failed | written | set_aside | discarded | undone
 
-pub fn row_status(status: Status, preview: Preview, conflict: Conflict?) -> RowStatus {
+pub fn row_status(
+  status: Status,
+  preview: Preview,
+  conflict: Conflict?,
+  is_undone: Bool,
+) -> RowStatus {
   if preview is not :ready(_) { return :failed }
 
   match status {
     :pending => :ready
     :rejected(_) => :discarded
+    :accepted(_) if is_undone => :undone
     :accepted(_) => if conflict is none { :written } else { :set_aside }
   }
 }

@@ -131,7 +131,8 @@ fn list_rows(_: Analyst, request: Request, id: Str, wanted: WantedRows) -> Respo
     schema = state.schema(found.table_name())
     state.previews.all().under(id).page(wanted.from, wanted.limit, ((_, record_id), preview) => {
       conflict = state.conflicts.get((id, record_id))
-      status = edit_views.row_status(found.status, preview, conflict)
+      is_undone = state.undone.has((id, record_id))
+      status = edit_views.row_status(found.status, preview, conflict, is_undone)
       if wanted.status is some(only) and only != status { return none }
       edit_views.of_row(schema, record_id, status, preview, conflict)
     })

@@ -257,7 +257,7 @@ test "a manager accepts an edit once, and its ready rows are written" with scena
     accepted = accept(mia, id)
     expect accepted.text_at("status") == "accepted" and accepted.text_at("decided.by") == "mia"
     expect accepted.json_at("rows")
-      == `{"ready":0,"failed":1,"written":2,"set_aside":0,"discarded":0}`
+      == `{"ready":0,"failed":1,"written":2,"set_aside":0,"discarded":0,"undone":0}`
     expect accept(mia, id).text_at("error") == "already_decided"
     expect due_dates(ann) == pushed_back_once
   })
@@ -271,7 +271,7 @@ test "a row whose input changed is set aside, and one with another change is wri
     _ = change(mia, ids[0], `{"title":"Scanner"}`)
     _ = change(mia, ids[1], `{"priority":5,"title":"Tablet"}`)
     expect accept(mia, id).json_at("rows")
-      == `{"ready":0,"failed":1,"written":1,"set_aside":1,"discarded":0}`
+      == `{"ready":0,"failed":1,"written":1,"set_aside":1,"discarded":0,"undone":0}`
     expect ticket(ann, ids[0])
       == `{"title":"Scanner","status":"open","priority":1,"due":"2027-03-11"}`
     expect ticket(ann, ids[1])
@@ -328,7 +328,8 @@ test "set-aside rows get one fresh preview, which has to be accepted too" with s
     _ = change(mia, ids[2], `{"status":"open"}`)
     fresh = refresh(ann, id)
     expect fresh.status() == 201 and fresh.text_at("refresh_of") == id
-    expect fresh.json_at("rows") == `{"ready":1,"failed":0,"written":0,"set_aside":0,"discarded":0}`
+    expect fresh.json_at("rows")
+      == `{"ready":1,"failed":0,"written":0,"set_aside":0,"discarded":0,"undone":0}`
     expect ann.get("/edits/{id}").text_at("refreshed_as") == fresh.text_at("id")
     expect refresh(ann, id).text_at("error") == "already_refreshed"
     expect due_dates(ann)[1] == "2027-03-30"
@@ -785,6 +786,70 @@ test "an undo is a pending edit of the written rows, whatever else has changed" 
   })
 }
 
+test "once a manager accepts an undo, the old values are back and the rows are undone"
+    with scenarios {
+  with_moved_tickets(Moved { ann, mia, ids, moving } => {
+    _ = change(ann, ids[0], `{"priority":9}`)
+    id = undo(ann, moving).text_at("id")
+    expect accept(ann, id).status() == 403
+    expect accept(mia, id).json_at("rows")
+      == `{"ready":0,"failed":0,"written":2,"set_aside":0,"discarded":0,"undone":0}`
+    expect standings(ann) == all_open
+    expect ticket(ann, ids[0]) == `{"title":null,"status":"open","priority":9,"due":"2027-03-10"}`
+
+    original = ann.get("/edits/{moving}")
+    expect original.text_at("status") == "accepted" and pending_undo(ann, moving) is none
+    expect original.json_at("rows")
+      == `{"ready":0,"failed":1,"written":0,"set_aside":1,"discarded":0,"undone":2}`
+    expect ann.get("/edits/{moving}/rows?status=undone").int_at("items.size") == 2
+    expect ann.get("/edits/{moving}/rows?status=written").int_at("items.size") == 0
+
+    expect is_refused(undo(ann, moving), "nothing_to_undo")
+    expect is_refused(undo(ann, id), "is_undo") and is_refused(refresh(ann, id), "is_undo")
+  })
+}
+
+test "a row stays undone once its undo is deleted, and the others get another chance"
+    with scenarios {
+  with_moved_tickets(Moved { ann, mia, ids, moving } => {
+    id = undo(ann, moving).text_at("id")
+    _ = change(ann, ids[1], `{"due":"2027-04-01"}`)
+    expect accept(mia, id).int_at("rows.written") == 1
+    expect ann.get("/edits/{id}/rows").json_at("items.1.conflict")
+      == `{"reason":"changed","fields":["due"]}`
+    expect mia.delete("/edits/{id}").status() == 204
+    kill()
+    start([])
+
+    _ = change(ann, ids[0], `{"status":"moved","due":"2027-03-11"}`)
+    _ = change(ann, ids[1], `{"due":"2027-03-12"}`)
+    again = undo(ann, moving).text_at("id")
+    rows = ann.get("/edits/{again}/rows")
+    expect rows.int_at("items.size") == 1 and rows.text_at("items.0.record") == ids[1]
+    _ = accept(mia, again)
+    expect standings(ann)[..2] == ["moved 03-11", "open 03-10"]
+  })
+}
+
+test "an undone edit can still be refreshed, and its fresh preview is undone by itself"
+    with scenarios {
+  with_moved_tickets(Moved { ann, mia, ids, moving } => {
+    _ = accept(mia, undo(ann, moving).text_at("id"))
+    fresh = refresh(ann, moving).text_at("id")
+    rows = ann.get("/edits/{fresh}/rows")
+    expect rows.int_at("items.size") == 1 and rows.text_at("items.0.record") == ids[2]
+    expect is_refused(undo(ann, fresh), "nothing_to_undo")
+
+    _ = accept(mia, fresh)
+    expect standings(ann)[2] == "moved 03-16"
+    expect is_refused(undo(ann, moving), "nothing_to_undo")
+
+    _ = accept(mia, undo(ann, fresh).text_at("id"))
+    expect ticket(ann, ids[2]) == `{"title":null,"status":"open","priority":6,"due":"2027-03-10"}`
+    expect is_already_refreshed(refresh(ann, moving))
+  })
+}
+
 test "an edit that's pending, rejected or wrote nothing has nothing to undo" with scenarios {
   with_team((ann, mia) => {
     _ = add_tickets(mia)
@@ -1047,7 +1112,7 @@ fn History.items<T: Json + Owned>(self, path: Str) -> List<T> {
   json.decode<List<T>>(@client.get(path).json_at("items"))
 }
 
-const row_statuses: List<Text> = ["ready", "failed", "written", "set_aside", "discarded"]
+const row_statuses: List<Text> = ["ready", "failed", "written", "set_aside", "discarded", "undone"]
 
 fn History.compare_records_and_counts(self) {
   for name, rows in @records {

@@ -1,5 +1,5 @@
-// A mass edit as it's stored. Its rows are kept beside it, in the State's `previews` and
-// `conflicts`.
+// A mass edit as it's stored. Its rows are kept beside it, in the State's `previews`,
+// `conflicts` and `undone`.
 import server/store
 
 // What the analyst submitted. Each assignment is a field's name and a formula.

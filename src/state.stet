@@ -15,6 +15,9 @@ pub type State {
 
   // The rows that were set aside, by edit and record. An accepted edit wrote its other ready rows.
   pub conflicts: store.Table<(Text, Text), Conflict> = store.Table(),
+
+  // The written rows that have been undone, by edit and record. Each has the id of its undo.
+  pub undone: store.Table<(Text, Text), Text> = store.Table(),
 }
 
 pub State is store.Tables
@@ -64,8 +67,9 @@ pub fn State.pending_undo_of(self, id: Str) -> Text? {
 
 // What an accepted edit wrote to this record, or none if its row isn't `written`.
 pub fn State.written_plan(self, id: Str, record_id: Str) -> Plan? {
-  some(:ready(plan)) = @previews.get((id, record_id)) else return none
-  if @conflicts.has((id, record_id)) { none } else { plan }
+  key = (id, record_id)
+  if @conflicts.has(key) or @undone.has(key) { return none }
+  if @previews.get(key) is some(:ready(plan)) { plan } else { none }
 }
 
 pub State is saved_state.Stored {
@@ -73,7 +77,7 @@ pub State is saved_state.Stored {
 
   fn rules(before: State, after: State, edit tx: Tx) {
     // A new table won't compile until it's listed here.
-    State { tables, records, edits, previews, conflicts } = after
+    State { tables, records, edits, previews, conflicts, undone } = after
 
     // Records and previews refer to fields by position, and formulas were checked against them.
     fields_fixed = tables.all_old_rows(before.tables, _ => false)
@@ -151,6 +155,18 @@ pub State is saved_state.Stored {
     kept_aside_by_acceptance =
       tx.keeps_rule("only accepting sets a row aside, and it stays there", aside_by_acceptance)
     proved require kept_aside_by_acceptance
+
+    undone_by_acceptance = undone.all_changes(before.undone, ((id, _), old_row, new_row) => {
+      undo_id = new_row else return not edits.has(id)
+      old_row is none
+        and edits.has(id)
+        and edits.get(undo_id)?.undo_of() == id
+        and is_acceptance(before.edits.get(undo_id), edits.get(undo_id))
+    })
+
+    kept_undone_by_acceptance =
+      tx.keeps_rule("only accepting its undo marks a row undone, for good", undone_by_acceptance)
+    proved require kept_undone_by_acceptance
 
     accepted_by_manager = edits.all_changes(before.edits, (_, old_edit, new_edit) => {
       is_manager or not is_acceptance(old_edit, new_edit)

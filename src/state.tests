@@ -1,6 +1,6 @@
 // These tests break each rule in `State.rules` on purpose. The routes never do, so nothing else
 // would notice if a rule were weakened or removed.
-import ./mass_edit { Recipe, Stamp, Status }
+import ./mass_edit { Recipe, Stamp, Status, Undo }
 import ./plan { Plan, Write }
 import ./schema { Cell, Field }
 import ./value { Number }
@@ -188,6 +188,55 @@ test "a row is set aside only as its edit is accepted, and stays so" {
   mark_accepted(edit accepted)
   accepted.conflicts.put(("e", "a"), :deleted)
   expect refusal(:admin, accepted, state => state.conflicts.remove(("e", "a"))) == rule
+}
+
+const undoing = MassEdit { ..doubling, source: :undo(Undo { table_name: "t", original_id: "e" }) }
+
+// The preview of an undo, for a record that goes from 2 to `n`.
+fn two_to(n: Number) -> Preview {
+  writes: List<Write> = [Write { column: 0, value: :number(n), reads: [] }]
+  :ready(Plan { filter_reads: [], writes, seen: [Cell { column: 0, value: :number(2) }] })
+}
+
+// The edit e was accepted, and wrote the record a.
+fn written() -> State {
+  var state = example()
+  mark_accepted(edit state)
+  state.records.put(("t", "a"), counter(2))
+  state
+}
+
+fn add_undo(edit state: State, id: Str, row: Preview = two_to(1)) {
+  state.edits.put(id, undoing)
+  state.previews.put((id, "a"), row)
+  state.edits.put("e", MassEdit { ..state.mass_edit("e"), latest_undo: id })
+}
+
+// The edit e has the pending undo u.
+fn being_undone() -> State {
+  var state = written()
+  add_undo(edit state, "u")
+  state
+}
+
+fn accept_undo(edit state: State) {
+  state.edits.put("u", MassEdit { ..undoing, status: :accepted(stamp) })
+  state.records.put(("t", "a"), counter(1))
+  state.undone.put(("e", "a"), "u")
+}
+
+test "a row is marked undone only as its undo is accepted, and stays so" {
+  rule = "only accepting its undo marks a row undone, for good"
+  expect refusal(:manager, being_undone(), state => accept_undo(edit state)) == ""
+  expect refusal(:admin, being_undone(), state => state.undone.put(("e", "a"), "u")) == rule
+
+  var undone = being_undone()
+  accept_undo(edit undone)
+  expect refusal(:admin, undone, state => state.undone.remove(("e", "a"))) == rule
+
+  var twice = being_undone()
+  twice.undone.put(("e", "a"), "earlier")
+  expect refusal(:admin, twice, state => accept_undo(edit state)) == rule
 }
 
 type Paperwork = submit | refresh | reject | delete
