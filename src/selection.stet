@@ -106,15 +106,22 @@ pub fn of_set_aside(state: State, id: Str, today: Date) -> Selection {
 }
 
 // Previews the undo of each of an edit's written rows, by the record's id.
-pub fn of_written(state: State, id: Str) -> Map<Text, Preview> {
+//
+// An undo can't be split, so only its own rows count toward the limit, and not their records. A
+// ready row is no larger than the original's, and accepting it shrinks back what that made grow.
+pub fn of_written(state: State, id: Str, limits: Limits = Limits {}) -> Map<Text, Preview> {
   original = state.mass_edit(id)
-  var rows = Map<Text, Preview>()
+  var rows = Map<Text, Preview>(), bytes = 0
   if original.status is not :accepted(_) { return rows }
 
   table_name = original.table_name()
   for (_, record_id) in state.previews.keys_in(:under(id)) {
     plan = state.written_plan(id, record_id) else continue
-    rows[record_id] = plan.preview_undo(state.records.get((table_name, record_id)))
+    preview = plan.preview_undo(state.records.get((table_name, record_id)))
+    bytes += preview_bytes(preview)
+    if bytes > limits.bytes { fail too_large(rows) }
+
+    rows[record_id] = preview
   }
 
   rows
@@ -151,15 +158,15 @@ spec fn is_compiled(program: Program, state: State, recipe: Recipe, today: Date)
 fn Selection.consider(edit self, id: Str, record: Record) {
   preview = @program.preview(record) else return
   @bytes += record.values.sum(value => value_bytes(value)) + preview_bytes(preview)
-  if @rows.size == @limits.rows or @bytes > @limits.bytes { fail @too_large() }
+  if @rows.size == @limits.rows or @bytes > @limits.bytes { fail too_large(@rows) }
 
   @rows[id] = preview
 }
 
 // A filter that selects little can still fill an edit, with the rows that it has no result for.
-fn Selection.too_large(self) -> error.Error {
-  ready = @rows.count((_, preview) => preview is :ready(_))
-  failed = @rows.size - ready
+fn too_large(rows: Map<Text, Preview>) -> error.Error {
+  ready = rows.count((_, preview) => preview is :ready(_))
+  failed = rows.size - ready
   error.new(
     422,
     "it's too large for one edit, which was full at {ready} ready and {failed} failed rows",

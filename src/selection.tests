@@ -1,3 +1,5 @@
+import ./decisions
+import ./mass_edit { Stamp }
 import ./schema { Field, Schema }
 
 // Three notes of 1,000 bytes, and a short one.
@@ -43,4 +45,29 @@ test "the refusal counts failed rows apart, since the filter may not have select
   }
 
   panic("it wasn't refused")
+}
+
+const stamp = Stamp { member_id: "mia", name: "Mia", at: Moment.epoch() }
+
+// Has the edit e set every note by this formula. Returns the smallest limits that it would fit.
+fn edit_notes(edit state: State, formula: Str) -> Limits {
+  recipe = Recipe { table_name: "notes", filter: "true", assignments: [("body", formula)] }
+  selected = of_table(state, recipe, Date { year: 2027, month: 3, day: 1 })
+  decisions.submit(edit state, "e", selected, stamp)
+  decisions.accept(edit state, "e", stamp)
+  Limits { rows: selected.rows.size, bytes: selected.bytes }
+}
+
+test "an edit's undo fits the limits that it did, whether its records grew or shrank" {
+  var state = notes()
+  limits = edit_notes(edit state, each("blank", "body", "replace(body, 'a', 'aaaaaaaaaa')"))
+  rows = of_written(state, "e", limits)
+  expect rows.size == 4 and rows.all((_, preview) => preview is :ready(_))
+}
+
+test "an undo that other changes have made too large is refused, and never cut short" {
+  var state = notes()
+  limits = edit_notes(edit state, "blank")
+  state.records.put(("notes", "3"), Record { values: [:text("b".repeat(10_000))] })
+  expect of_written(state, "e", limits) fails error.Error { status: 422, .. }
 }

@@ -8,7 +8,7 @@ import web
 data Login is Json { name: Text, password: Text }
 data Session is Json { token: Text }
 data Added is Json { ids: List<Text> }
-data Counts is Json { ready: Int, written: Int, set_aside: Int }
+data Counts is Json { ready: Int, written: Int, set_aside: Int, undone: Int }
 data Edit is Json { id: Text, status: Text, rows: Counts, refreshed_as: Text? }
 data Ticket is Json { priority: Int, due: Text }
 data Record is Json { values: Ticket }
@@ -169,6 +169,47 @@ fn submit_longest_formulas(api: web.Client) {
   if taken > 5s { panic("the longest formulas took {taken}") }
 }
 
+data Note is Json { body: Text? }
+data NoteRecord is Json { values: Note }
+data NotePage is Json { items: List<NoteRecord>, next: Text? }
+
+// Has an edit fill 20,000 blank notes with as much text as its limit allows, and undoes that.
+fn undo_largest_growth(api: web.Client) {
+  notes = `{"name":"notes","fields":{"body":"text"}}`
+  if status_of(api, "POST", "/tables", notes) != 201 { panic("the table wasn't made") }
+  blanks = json.object().put("records", List.filled(largest_batch, Note { body: none })).finish()
+  for _ in 0..2 { _ = api.post_json<Added>("/tables/notes/records", blanks) }
+
+  if status_of(api, "POST", "/edits", filling_notes(1_350)) != 422 { panic("it wasn't refused") }
+  for size in [1_000, 1_349] {
+    filling = api.post_json<Edit>("/edits", filling_notes(size))
+    _ = api.post_json<Edit>("/edits/{filling.id}/accept", "\{}")
+    undo = api.post_json<Edit>("/edits/{filling.id}/undo", "\{}")
+    if undo.rows.ready != largest_edit { panic("the undo left rows out") }
+
+    _ = api.post_json<Edit>("/edits/{undo.id}/accept", "\{}")
+    if api.get_json<Edit>("/edits/{filling.id}").rows.undone != largest_edit {
+      panic("the edit wasn't undone")
+    }
+
+    if count_blank_notes(api) != largest_edit { panic("a note isn't blank") }
+  }
+}
+
+fn filling_notes(size: Size) -> Text {
+  set = json.object().put("body", "'{"a".repeat(size)}'")
+  json.object().put("table", "notes").put("filter", "true").object("set", set).finish()
+}
+
+fn count_blank_notes(api: web.Client) -> Int {
+  var count = 0, from = ""
+  loop {
+    page = api.get_json<NotePage>("/tables/notes/records?limit=1000&from={from}")
+    count += page.items.count(record => record.values.body is none)
+    from = page.next else return count
+  }
+}
+
 fn main() {
   url = settings.url("URL") else panic("URL isn't set")
   var api = web.Client { site: web.site(url), timeout: 60s }, server = start()
@@ -216,6 +257,7 @@ fn main() {
   longest = api.post_json<Edit>("/edits", edit_body("priority = 9", "due" + "+1".repeat(1_998)))
   if longest.rows.ready != 1 { panic("the longest formula failed") }
   submit_longest_formulas(api)
+  undo_largest_growth(api)
 
   // A value of 8 MB is a bad request, and doesn't run the server's request out of memory.
   huge = `{"values":{"priority":[` + "0,".repeat(4_000_000) + "0]}}"
