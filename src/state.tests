@@ -236,15 +236,71 @@ test "a row is marked undone only as its undo is accepted, and stays so" {
 
   var twice = being_undone()
   twice.undone.put(("e", "a"), "earlier")
+  twice.records.put(("t", "a"), counter(1))
   expect refusal(:admin, twice, state => accept_undo(edit state)) == rule
 }
 
-type Paperwork = submit | refresh | reject | delete
+test "an undo can't write a row again, or without marking it" {
+  rule = "an undo writes no row that's undone, and marks those it writes"
+  var twice = being_undone()
+  twice.undone.put(("e", "a"), "earlier")
+  expect refusal(:admin, twice, state => accept_undo(edit state)) == rule
+
+  unmarked = refusal(:admin, being_undone(), state => {
+    accept_undo(edit state)
+    state.undone.remove(("e", "a"))
+  })
+
+  expect unmarked == rule
+}
+
+test "an edit gets no second pending undo, and has to name its first" {
+  rule = "an edit has one pending undo at most"
+  expect refusal(:analyst, written(), state => add_undo(edit state, "u")) == ""
+  expect refusal(:admin, being_undone(), state => add_undo(edit state, "v")) == rule
+  expect refusal(:admin, written(), state => state.edits.put("u", undoing)) == rule
+  expect refusal(:admin, being_undone(), state => mark_accepted(edit state)) == rule
+}
+
+test "an undo has to watch what was written, and put back what that replaced" {
+  :ready(right) = two_to(1) else panic("it's ready")
+  wrong: Preview = each(
+    two_to(0),
+    one_to(1),
+    :ready(Plan { ..right, seen: [] }),
+    :ready(Plan { ..right, writes: [] }),
+  )
+
+  expect refusal(:admin, written(), state => add_undo(edit state, "u", wrong)) == undo_reverses
+}
+
+const undo_reverses = "an undo reverses rows that are written, and nothing else"
+
+test "an undo can't have a row that was set aside, undone or never selected" {
+  var before = written()
+  match each(0..3) {
+    0 => before.conflicts.put(("e", "a"), :deleted)
+    1 => before.undone.put(("e", "a"), "earlier")
+    else => before.previews.remove(("e", "a"))
+  }
+
+  expect refusal(:admin, before, state => add_undo(edit state, "u")) == undo_reverses
+}
+
+type Paperwork = submit | refresh | undo | reject | delete
 
 fn Paperwork.apply(self, edit state: State) {
   match self {
     :submit => state.edits.put("f", doubling)
     :refresh => add_fresh_preview(edit state, "done", "f")
+    :undo => {
+      state.edits.put("u", MassEdit {
+        ..undoing,
+        source: :undo(Undo { table_name: "t", original_id: "done" }),
+      })
+
+      state.edits.put("done", MassEdit { ..state.mass_edit("done"), latest_undo: "u" })
+    }
     :reject => state.edits.put("e", MassEdit { ..doubling, status: :rejected(stamp) })
     :delete => state.edits.remove("done")
   }
