@@ -988,10 +988,31 @@ fn History.write(edit self, method: Str, path: Str, body: Str = "") -> Reply {
   reply
 }
 
-type Step = add | change | remove | submit | accept | reject | refresh | forget | crash | next_day
+type Step =
+  | add
+  | change
+  | remove
+  | submit
+  | accept
+  | reject
+  | refresh
+  | undo
+  | forget
+  | crash
+  | next_day
 
 // Most steps are those that make conflicts and settle them.
-const usual_steps: List<Step> = [:submit, :submit, :change, :change, :accept, :accept, :refresh]
+const usual_steps: List<Step> = [
+  :submit,
+  :submit,
+  :change,
+  :change,
+  :accept,
+  :accept,
+  :accept,
+  :refresh,
+  :undo,
+]
 
 fn History.any_table(edit self) -> Text {
   if @rng.below(6) == 0 { "t2" } else { "t" }
@@ -1029,7 +1050,9 @@ fn History.take_step(edit self, step: Step) {
       rows = formulas.preview(@records[name], time.date(Clock.now()))
       @edits.push((name, ModelEdit { id, formulas, rows }))
     }
-    :accept | :reject | :refresh | :forget => if @edit_for(step) is some(at) { @act_on(at, step) }
+    :accept | :reject | :refresh | :undo | :forget => if @edit_for(step) is some(at) {
+      @act_on(at, step)
+    }
     :crash => {
       kill()
       start([])
@@ -1052,6 +1075,9 @@ fn History.edit_for(edit self, step: Step) -> Size? {
 fn refusal_of(step: Step, target: ModelEdit) -> Text? {
   match step {
     :accept | :reject if target.status != "pending" => "already_decided"
+    :refresh | :undo if target.undo_of is not none => "is_undo"
+    :undo if target.pending_undo is not none => "undo_pending"
+    :undo if target.ids_with("written").is_empty() => "nothing_to_undo"
     :refresh if target.ids_with("set_aside").is_empty() => "nothing_set_aside"
     :refresh if target.refreshed_as is not none => "already_refreshed"
     :forget if target.status == "pending" => "still_pending"
@@ -1086,14 +1112,26 @@ fn History.act_on(edit self, at: Size, step: Step) {
       @edits[at].1.refreshed_as = fresh
       var aside = copy @records[name]
       aside.retain((id, _) => target.ids_with("set_aside").has(id))
-      rows = target.formulas.preview(aside, time.date(Clock.now()))
-      @edits.push(
-        (name, ModelEdit { id: fresh, formulas: target.formulas, rows, refresh_of: target.id })
-      )
+      formulas = target.formulas else panic("an undo is never refreshed")
+      rows = formulas.preview(aside, time.date(Clock.now()))
+      @edits.push((name, ModelEdit { id: fresh, formulas, rows, refresh_of: target.id }))
+    }
+    :undo => {
+      id = reply.text_at("id")
+      @edits[at].1.pending_undo = id
+      rows = target.preview_undo(@records[name])
+      @edits.push((name, ModelEdit { id, formulas: none, rows, undo_of: target.id }))
     }
     else => {
       _ = @edits.remove(at)
       expect reply.status() == 204 and @client.get(path).status() == 404
+    }
+  }
+
+  if step is :accept | :reject {
+    decided = copy @edits[at].1
+    for edit each in @edits {
+      if decided.undo_of == each.1.id { each.1.finish_undo(decided) }
     }
   }
 }
@@ -1106,6 +1144,8 @@ data ShownEdit is Json {
   rows: Map<Text, Int>,
   refresh_of: Text?,
   refreshed_as: Text?,
+  undo_of: Text?,
+  pending_undo: Text?,
 }
 
 fn History.items<T: Json + Owned>(self, path: Str) -> List<T> {
@@ -1122,8 +1162,8 @@ fn History.compare_records_and_counts(self) {
 
   expect @items<ShownEdit>("/edits").reversed() == @edits.map(((_, each)) => {
     rows = Map.of(row_statuses, status => (status, Int(each.ids_with(status).size)))
-    ModelEdit { id, status, refresh_of, refreshed_as, .. } = each
-    ShownEdit { id, status, rows, refresh_of, refreshed_as }
+    ModelEdit { id, status, refresh_of, refreshed_as, undo_of, pending_undo, .. } = each
+    ShownEdit { id, status, rows, refresh_of, refreshed_as, undo_of, pending_undo }
   })
 }
 
@@ -1162,7 +1202,7 @@ test "any history of requests agrees with a plain model" (seed: u64) with scenar
       for _ in 0..4 { history.add(name) }
     }
 
-    for done in 1..=40 {
+    for done in 1..=50 {
       steps = if history.rng.below(3) == 0 { Step.all[..] } else { usual_steps[..] }
       history.take_step(pick(edit history.rng, steps))
       history.compare_records_and_counts()

@@ -22,7 +22,7 @@ pub fn any_formulas(edit rng: Rng) -> Formulas {
 }
 
 pub data ShownWrite is Json { value: json.Tree, reads: Set<Text> }
-pub data ShownProblem is Json { formula: Text, code: Text }
+pub data ShownProblem is Json { formula: Text? = none, code: Text }
 pub data ShownConflict is Json { reason: Text, fields: Set<Text>? = none }
 
 pub data ShownRow is Json {
@@ -35,15 +35,23 @@ pub data ShownRow is Json {
   conflict: ShownConflict? = none,
 }
 
-pub data PreviewedRow { shown: ShownRow, earlier: Row, results: Row = Map() }
+// `overwritten` is the whole record, just before this row was written to it.
+pub data PreviewedRow {
+  shown: ShownRow,
+  earlier: Row,
+  results: Row = Map(),
+  overwritten: Row = Map(),
+}
 
 pub data ModelEdit {
   id: Text,
-  formulas: Formulas,
+  formulas: Formulas?,  // An undo has none.
   rows: List<PreviewedRow>,
   status: Text = "pending",
   refresh_of: Text? = none,
   refreshed_as: Text? = none,  // its fresh preview that's pending or was accepted
+  undo_of: Text? = none,
+  pending_undo: Text? = none,
 }
 
 pub fn Formulas.preview(self, records: Rows, today: Date) -> List<PreviewedRow> {
@@ -103,6 +111,7 @@ pub fn ModelEdit.accept(edit self, edit records: Rows) {
     changed = row.shown.seen.keys().filter(name => record[name] != row.earlier[name])
     if changed.is_empty() {
       row.shown.status = "written"
+      row.overwritten = record
       for name, held in row.results { record[name] = held }
     } else {
       row.shown.conflict = ShownConflict { reason: "changed", fields: Set.of(changed) }
@@ -114,6 +123,40 @@ pub fn ModelEdit.reject(edit self) {
   @status = "rejected"
   for edit row in @rows {
     if row.shown.status == "ready" { row.shown.status = "discarded" }
+  }
+}
+
+pub fn ModelEdit.preview_undo(self, records: Rows) -> List<PreviewedRow> {
+  @rows.filter(row => row.shown.status == "written").map(row => undo_row(row, records))
+}
+
+fn undo_row(written: PreviewedRow, records: Rows) -> PreviewedRow {
+  id = written.shown.record
+  record = records.get(id)
+    else return failed_row(id, Row(), Set(), ShownProblem { code: "record_deleted" })
+  names = written.results.keys()
+  differing = names.filter(name => record[name] != written.results[name])
+  if not differing.is_empty() {
+    return failed_row(id, record, Set.of(differing), ShownProblem { code: "changed_since" })
+  }
+
+  results = Map.of(names, name => (name, written.overwritten[name]))
+  shown = ShownRow {
+    record: id,
+    status: "ready",
+    seen: shown_values(record, names),
+    filter_reads: Set<Text>(),
+    set: Map.of(names, name => (name, ShownWrite { value: results[name].tree(), reads: Set() })),
+  }
+
+  PreviewedRow { shown, earlier: record, results }
+}
+
+// Follows an undo of this edit that has just been accepted or rejected.
+pub fn ModelEdit.finish_undo(edit self, undo: ModelEdit) {
+  @pending_undo = none
+  for edit row in @rows {
+    if undo.ids_with("written").has(row.shown.record) { row.shown.status = "undone" }
   }
 }
 
