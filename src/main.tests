@@ -927,6 +927,65 @@ test "an undo is retried and raced like any edit, and outlasts its original" wit
   })
 }
 
+test "undos that race with an accept, a reject and a delete undo each row once" with scenarios {
+  with_moved_tickets(Moved { ann, mia, ids, moving } => {
+    id = undo(ann, moving).text_at("id")
+    replies = simulate(only: [], () => tasks.map_index(4, at => match at {
+      0 => accept(mia, id)
+      1 => {
+        _ = reject(ann, id)
+        mia.delete("/edits/{id}")
+      }
+      else => undo(ann, moving)
+    }))
+
+    // Whichever won, the tickets now hold what the edit wrote, so another undo would be written.
+    was_undone = replies[0].status() == 200
+    expect standings(ann) == if was_undone { all_open } else { two_moved }
+    expect replies.count(reply => reply.status() == 201) <= if was_undone { 0 } else { 1 }
+    _ = change(ann, ids[0], `{"status":"moved","due":"2027-03-11"}`)
+    _ = change(ann, ids[1], `{"status":"moved","due":"2027-03-12"}`)
+
+    _ = undo(ann, moving)
+    if pending_undo(ann, moving) is some(last) { _ = accept(mia, last) }
+    expect standings(ann) == if was_undone { two_moved } else { all_open }
+    expect ann.get("/edits/{moving}").int_at("rows.undone") == 2
+  })
+}
+
+test "whatever fails, an undo is saved whole or not at all, and only once" with scenarios {
+  set_time_limit(120s)
+  with_moved_tickets(Moved { ann, moving, .. } => {
+    retrying = ann.with_header("idempotency-key", "k")
+    reply = simulate(() => undo(retrying, moving))
+
+    is_saved = pending_undo(ann, moving) is not none
+    expect is_saved or reply.end is not :status(201)
+    expect ann.get("/edits").int_at("items.size") == if is_saved { 2 } else { 1 }
+
+    id = undo(retrying, moving).text_at("id")
+    expect pending_undo(ann, moving) == id and ann.get("/edits").int_at("items.size") == 2
+    expect ann.get("/edits/{id}/rows?status=ready").int_at("items.size") == 2
+  })
+}
+
+test "whatever fails, an undo's records and its original's rows change together" with scenarios {
+  set_time_limit(120s)
+  with_moved_tickets(Moved { ann, mia, moving, .. } => {
+    id = undo(ann, moving).text_at("id")
+    retrying = mia.with_header("idempotency-key", "k")
+    reply = simulate(() => accept(retrying, id))
+
+    is_accepted = pending_undo(ann, moving) is none
+    expect is_accepted or reply.end is not :status(200)
+    expect standings(ann) == if is_accepted { all_open } else { two_moved }
+    expect ann.get("/edits/{moving}").int_at("rows.undone") == if is_accepted { 2 } else { 0 }
+
+    expect accept(retrying, id).int_at("rows.written") == 2
+    expect standings(ann) == all_open
+  })
+}
+
 // The last release without undo wrote this. The table `pairs` had the numbers `a` and `b`, and two
 // records. An edit that swaps them was accepted. It wrote the first record, whose `a` was 1 and
 // whose `b` was blank, and set the second aside. That one has a pending fresh preview.
