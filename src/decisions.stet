@@ -39,6 +39,20 @@ pub fn submit(edit state: State, id: Str, selected: Selection, by: Stamp) {
 // it's made in the change that saves it. It runs no formula, so it's quick, and no other undo can
 // take its rows in between.
 pub fn submit_undo(edit state: State, id: Str, original_id: Str, by: Stamp) {
+  claim if succeeds {
+    state.edits.row(id) is some(saved)
+      and saved.status is :pending
+      and saved.undo_of() == original_id
+  }
+
+  claim if succeeds {
+    every record_id: Text {
+      selection.is_undo_row(old state, original_id, record_id, state.previews.row((id, record_id)))
+    }
+  }
+
+  claim if succeeds and (old state).is_valid() { state.is_valid() }
+
   table_name = state.recipe_of(original_id).table_name
   if state.pending_undo_of(original_id) is not none {
     fail error.conflict("the edit already has a pending undo", code: "undo_pending")
@@ -61,10 +75,19 @@ fn add_pending(
   by: Stamp,
   refresh_of: Text? = none,
 ) {
+  claim every record_id: Text { state.previews.row((id, record_id)) == rows.get(record_id) }
+  claim every other: Text, each: Text {
+    other == id or state.previews.row((other, each)) == (old state).previews.row((other, each))
+  }
+
   if state.previews.count_under(id) != 0 { panic("a new id has no rows") }
   for record_id, preview in rows {
     invariant every other: Text, each: Text {
       other == id or state.previews.row((other, each)) == (old state).previews.row((other, each))
+    }
+
+    invariant every each: Text {
+      state.previews.row((id, each)) == if _rest.has(each) { none } else { rows.get(each) }
     }
 
     state.previews.insert((id, record_id), preview)
@@ -115,6 +138,17 @@ pub fn accept(edit state: State, id: Str, by: Stamp) {
     }
   }
 
+  claim if succeeds {
+    every other: Text, record_id: Text {
+      if undoes(old state, id, other, record_id) {
+        state.undone.row((other, record_id)) == id
+          and (old state).undone.row((other, record_id)) is none
+      } else {
+        state.undone.row((other, record_id)) == (old state).undone.row((other, record_id))
+      }
+    }
+  }
+
   pending = pending_edit(state, id)
   table_name = pending.table_name()
   keys = state.previews.keys_in(:under(id))
@@ -132,6 +166,15 @@ pub fn accept(edit state: State, id: Str, by: Stamp) {
         or state.conflicts.row((id, record_id)) == (old state).conflicts.row((id, record_id))
     }
 
+    invariant every other: Text, record_id: Text {
+      if keys[..done].has((id, record_id)) and undoes(old state, id, other, record_id) {
+        state.undone.row((other, record_id)) == id
+          and (old state).undone.row((other, record_id)) is none
+      } else {
+        state.undone.row((other, record_id)) == (old state).undone.row((other, record_id))
+      }
+    }
+
     some(:ready(plan)) = state.previews.get(key) else continue
     record_key = (table_name, key.1)
     match plan.settle(state.records.get(record_key)) {
@@ -146,6 +189,16 @@ pub fn accept(edit state: State, id: Str, by: Stamp) {
   }
 
   state.edits.put(id, MassEdit { ..pending, status: :accepted(by) })
+}
+
+// Whether `id` is an undo of that stored edit, and accepting it now would write this record.
+spec fn undoes(state: State, id: Text, original_id: Text, record_id: Text) -> Bool {
+  state.edits.row(id)?.source is some(:undo(undo))
+    and undo.original_id == original_id
+    and state.edits.row(original_id) is not none
+    and state.previews.row((id, record_id)) is some(:ready(plan))
+    and state.records.row((undo.table_name, record_id)) is some(record)
+    and plan.stands_for(record)
 }
 
 // What accepting the edit does to one record of its table.

@@ -23,7 +23,7 @@ pub type Selection {
   bytes: Int = 0,
   limits: Limits,
 }
-  claim every _, preview in @rows { preview.fits(@program.schema) }
+  claim every _, preview in @rows { preview.fits(@program.schema) and preview is not :blocked(_) }
 
 pub fn of_table(
   state: State,
@@ -79,6 +79,7 @@ pub fn of_set_aside(state: State, id: Str, today: Date) -> Selection {
 
   // Whatever its records and formulas would give now.
   claim if state.fresh_preview_of(id) is not none { fails error.Error { status: 409, .. } }
+  claim if state.edits.row(id)?.source is some(:undo(_)) { fails error.Error { status: 409, .. } }
 
   recipe = state.recipe_of(id)
   state.check_not_refreshed(id)
@@ -110,12 +111,25 @@ pub fn of_set_aside(state: State, id: Str, today: Date) -> Selection {
 // An undo can't be split, so only its own rows count toward the limit, and not their records. A
 // ready row is no larger than the original's, and accepting it shrinks back what that made grow.
 pub fn of_written(state: State, id: Str, limits: Limits = Limits {}) -> Map<Text, Preview> {
+  claim if succeeds {
+    every record_id: Text { is_undo_row(state, id, record_id, result.get(record_id)) }
+  }
+
   original = state.mass_edit(id)
   var rows = Map<Text, Preview>(), bytes = 0
   if original.status is not :accepted(_) { return rows }
 
   table_name = original.table_name()
-  for (_, record_id) in state.previews.keys_in(:under(id)) {
+  keys = state.previews.keys_in(:under(id))
+  for done, (_, record_id) in keys {
+    invariant every each: Text {
+      if keys[..done].has((id, each)) {
+        is_undo_row(state, id, each, rows.get(each))
+      } else {
+        not rows.has(each)
+      }
+    }
+
     plan = state.written_plan(id, record_id) else continue
     preview = plan.preview_undo(state.records.get((table_name, record_id)))
     bytes += preview_bytes(preview)
@@ -125,6 +139,22 @@ pub fn of_written(state: State, id: Str, limits: Limits = Limits {}) -> Map<Text
   }
 
   rows
+}
+
+// Whether this is what the edit's undo should have for the record, which is none unless the edit's
+// own row is `written`.
+pub spec fn is_undo_row(state: State, id: Text, record_id: Text, row: Preview?) -> Bool {
+  key = (id, record_id)
+  if state.edits.row(id) is some(original)
+      and original.status is :accepted(_)
+      and state.previews.row(key) is some(:ready(plan))
+      and state.conflicts.row(key) is none
+      and state.undone.row(key) is none {
+    row is some(preview)
+      and plan.is_undone_by(preview, state.records.row((original.table_name(), record_id)))
+  } else {
+    row is none
+  }
 }
 
 // Whether its row for this id is the record's preview. It has none if there's no such record, or
