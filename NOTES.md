@@ -26,11 +26,12 @@
 - Deleting an edit gives up its set-aside rows, and the chance to undo it. A pending fresh preview or undo can still be accepted or rejected, but there's no other after it.
 - A fresh preview runs the filter again on the set-aside rows alone, and leaves out those that are deleted or no longer match. Failed rows aren't part of it.
 - Only the fields that an edit wrote matter to its undo, and not those that its filter or formulas read. An undo with only failed rows is still saved.
+- An undo's failed row has no `formula` in its problem, and its `seen` is empty if the record was deleted. `undo_of` is left out of an edit that isn't an undo, as `refresh_of` is.
 - A row stays `undone` for good, even once the undo is deleted, and its edit stays `accepted`.
 - An edit can be undone again each time its undo is decided, either way, for the rows that are still `written`.
 - An undo is refused with 409 and the first of `is_undo`, `undo_pending` and `nothing_to_undo` that applies. Refreshing an undo gets `is_undo`, whatever its status.
 - An accepted fresh preview is undone by itself, and not along with the edit that it came from. Undone rows are never refreshed, and set-aside rows still can be.
-- An edit that fitted the size limits can be undone in one go, however much it made its own records grow. Only growth from other changes since its preview may bring a 422 or a 413.
+- An edit that fitted the size limits can be undone in one go, however much it made its own records grow. Only growth from other changes since its preview may bring a 422 or a 413. Asking gets 422, and saves nothing, if the changed values in its failed rows take it past 32 MiB. Accepting gets 413 if it would write over 64 MiB.
 - `today()` is the date in UTC when the preview is made, so a fresh preview has its own.
 - A row is set aside if a field that it writes has changed, even to the value that it would have written.
 - A row whose filter has no result is listed as failed, and not silently left out. Failed rows don't stop the others from being accepted.

@@ -1,6 +1,6 @@
 # Mass edits by formula
 
-An HTTP service for changing thousands of records at once. An analyst submits a filter and some assignments. The service checks their types, previews each result, and records which fields each calculation read. When a manager accepts, rows whose inputs have changed are set aside for a fresh preview, and the others are written exactly as they were shown.
+An HTTP service for changing thousands of records at once. An analyst submits a filter and some assignments. The service checks their types, previews each result, and records which fields each calculation read. When a manager accepts, rows whose inputs have changed are set aside for a fresh preview, and the others are written exactly as they were shown. An edit that was accepted by mistake can be undone.
 
 ## Running it
 
@@ -31,6 +31,10 @@ It listens on 127.0.0.1:8080 (`HOST`, `PORT`), and keeps its data in data/ (`DAT
     api /edits/$FRESH/accept -X POST
     api /tables/tickets/records
 
+    # Take the first edit back. The fresh preview is undone by itself, so its ticket stays as it is.
+    UNDO=$(api /edits/$EDIT/undo -X POST | first id)
+    api /edits/$UNDO/accept -X POST
+
 A row of a preview looks like this. `seen` has the values that it relies on.
 
     {"record": "…", "status": "ready",
@@ -38,9 +42,11 @@ A row of a preview looks like this. `seen` has the values that it relies on.
      "filter_reads": ["status"],
      "set": {"due": {"value": "2027-04-02", "reads": ["due", "priority"]}}}
 
-A row is `ready` until its edit is decided, and then `written`, `set_aside` (with a `conflict` that names the changed fields) or `discarded`. One whose filter or formula has no result, as on a division by zero, is `failed`. It has a `problem`, and is never written.
+A row is `ready` until its edit is decided, and then `written`, `set_aside` (with a `conflict` that names the changed fields) or `discarded`. A written row may later be `undone`. One whose filter or formula has no result, as on a division by zero, is `failed`. It has a `problem`, and is never written.
 
 An edit's `refreshed_as` names its fresh preview that's pending or was accepted. If that's null, any rows that it set aside are still to be dealt with, and it can be refreshed.
+
+An undo is a pending edit with a row for each `written` row of the original, which its `undo_of` names. It has no `filter` or `set`, and runs no formula. A row is `ready` if every field that the original wrote still holds what was written, and it sets those fields to the values that were replaced. Otherwise it's `failed`, with the problem `record_deleted`, or `changed_since` and the fields that differ in `seen`. Accepting an undo works as for any edit, and each row that it writes becomes `undone` in the original. The original's `pending_undo` names the undo until that's decided, and is otherwise null. The rows that are still `written` can then be undone again.
 
 ## Routes
 
@@ -60,7 +66,8 @@ The roles are guest, analyst, manager and admin, and each includes those before 
 | `POST /edits/:id/accept` | manager | |
 | `POST /edits/:id/reject` | its author, or a manager | |
 | `POST /edits/:id/refresh` | analyst | Makes a new edit from the rows that were set aside, and another if that one is rejected |
-| `DELETE /edits/:id` | manager | Forgets a decided edit, and undoes nothing |
+| `POST /edits/:id/undo` | analyst | Makes a new edit that puts back what this one's written rows replaced |
+| `DELETE /edits/:id` | manager | Forgets a decided edit. What it wrote stays, and no new undo of it can be made |
 | `GET /healthz` | anyone | |
 
 A list returns `items` and `next`, and takes `?from=NEXT&limit=100`. An error has an `error` code and a `message`. Send an `Idempotency-Key` header to make a write safe to retry: for a day, a retry gets the first reply, whatever has changed since.
@@ -85,7 +92,11 @@ A list returns `items` and `next`, and takes `?from=NEXT&limit=100`. An error ha
 
 A table has up to 100 fields, a text 10,000 bytes, and a formula 4,000 bytes and about 60 levels of parentheses. One request adds up to 10,000 records in 8 MiB. An edit has up to 20,000 rows and about 32 MiB of records and results, counting the failed rows in both, and a larger one gets 422. Previewing 20,000 rows of a table of 200,000 took about 0.1 s, and so did accepting them.
 
+An undo counts only its own rows toward the 32 MiB, and not their records, so the undo of an edit that fitted fits too, unless other changes have made the written fields grow. Asking to undo 20,000 short rows took about 0.15 s, and the largest edits up to 0.5 s. Other writes wait meanwhile, as they do for an accept.
+
 All the data is in memory, and a preview stays there until its edit is deleted. One of 20,000 short rows takes about 10 MB. When memory is full, writes that add data get 507. Give the server 1 GB or more (`STET_MEMORY`). Even then, one that's completely full may have no room to reject an edit or delete a large one, and needs a higher limit.
+
+Data from a release without undo is upgraded at the first start, and that release can't open it afterward. So take a backup first, if you may want to go back.
 
 ## What's proved, and what isn't
 
@@ -99,21 +110,31 @@ Proved of an edit, for any formulas that the parser produces and any records:
 - Accepting sets a ready row aside exactly when its record is gone, or one of the watched fields has a different value. The conflict says which, and names exactly those fields.
 - Otherwise it writes the stored preview's values, and changes no other field and no other record. Those values are also what each formula gives for the record just before the edit, the filter still selects it, and any change that someone made in between is kept.
 
-Those claims are on the functions that the routes call, and `from_preview_to_accept` in src/decisions.stet joins them. That each route passes them what the request said is only tested, and so is that a valid edit isn't refused.
+Proved of an undo:
+- It's saved with a row for each of the original's written rows, and for no other. A row is ready exactly when its record holds all that the original wrote. Otherwise it says that the record is gone, or has exactly the written fields that differ, with their values.
+- Accepting it writes a ready row exactly when the record still holds all that the original wrote. Those fields get the values that they had just before the original was accepted, and no other field or record changes.
+- Accepting it marks exactly the rows that it writes as undone, if the original is still stored.
+
+Those claims are on the functions that the routes call. `from_preview_to_accept` in src/decisions.stet joins an edit's, and `undo_puts_back_what_was_replaced` in src/plan.stet follows one record from an edit to its undo. That each route passes them what the request said is only tested, and so is that a valid edit or undo isn't refused.
 
 Proved for every route, and also checked on every change to the data:
 - Only a manager accepts an edit, deletes one, rejects someone else's or adds a table.
-- Accepting writes nothing but previewed values. Submitting, refreshing, rejecting or deleting an edit changes no record.
+- Accepting writes nothing but previewed values. Submitting, refreshing, rejecting or deleting an edit changes no record, and nor does asking for its undo.
 - A field only holds a value of its type, or a blank. The proof starts from an empty store.
 - No route changes a table's fields. Until an edit is deleted, no route changes its preview, or, once it's decided, its status or the rows that it set aside.
 - A fresh preview is only added to an edit that has none, apart from rejected ones. One that was rejected doesn't count against its edit, even once it's deleted.
+- An undo is only added to an accepted edit that isn't an undo and has no pending one. Its rows are among those that are written and not yet undone, and each ready one watches what was written and puts back what that replaced.
+- A row is only marked undone as an undo of its edit is accepted, and stays so until that edit is deleted.
 
-Apart from those about panics, the proofs are about calls that return. They trust the store, and the role that it gives for the caller. They also rest on four things that are checked as the server runs, and would fail the request: a record that's previewed fits its table, the table's fields are the same when a batch or a preview is saved, a new edit's id is unused, and an edit that's refreshed was accepted. They take it that a deleted edit's id isn't given out again.
+That an undo never writes a row that's already undone is checked on every accept, which would fail and write nothing.
+
+Apart from those about panics, the proofs are about calls that return. They trust the store, and the role that it gives for the caller. They also rest on five things that are checked as the server runs, and would fail the request: a record that's previewed fits its table, the table's fields are the same when a batch or a preview is saved, a new edit's id is unused, an edit that's refreshed was accepted, and a row that's undone saw each field that it wrote. They take it that a deleted edit's id isn't given out again.
 
 Only tested:
 - That the parser reads a text as this page describes and accepts every valid formula, what the other operators and functions compute, and which problem a failed row reports.
 - The limits, the date that `today()` is given, the other permissions, and that the JSON shows the stored values, with the right statuses and counts.
 - That an edit and all its fresh previews write each record at most once between them, and that rows can really be previewed and written after any rejections. The proofs above cover each step, but not a whole history (src/refreshes.tests).
+- That each row is undone at most once over a whole history, and that the others can still be undone (src/undos.tests). Also that an edit which fitted the limits can be undone in one go, which code a refused undo gets, and that edits saved by the last release open and can be undone.
 - That a retry gets its first reply, and that the time to check a formula is in proportion to its length.
 - That an edit is written whole or not at all through races, crashes and power losses, and that an accept which gets 413 writes nothing and stays pending.
 
