@@ -2,10 +2,10 @@
 import error
 import ./access { Role }
 import ./formula { meaning }
-import ./mass_edit { MassEdit, Source, Stamp, Undo }
+import ./mass_edit { MassEdit, Source, Stamp, Undo, Unwritten }
 import ./plan { Preview, Program, is_result_of }
 import ./schema { Column, Record }
-import ./selection { Selection }
+import ./selection { Refresh, Selection }
 import ./state { State }
 
 // Saves a preview as a pending edit, under a new id.
@@ -15,24 +15,25 @@ pub fn submit(edit state: State, id: Str, selected: Selection, by: Stamp) {
     state.edits.row(id) is some(saved)
       and saved.status is :pending
       and saved.source == :formulas(selected.recipe)
-      and saved.refresh_of == selected.refresh_of
+      and saved.refresh_of == selected.refresh?.earlier_id
       and saved.ready == selected.rows.values().count(preview => preview is :ready(_))
       and saved.failed == selected.rows.values().count(preview => preview is :failed(_))
   }
 
   claim if succeeds { has_rows_of(state, id, selected) }
   claim if succeeds and (old state).is_valid() { state.is_valid() }
-  claim if succeeds and selected.refresh_of is some(earlier_id) {
-    state.edits.row(earlier_id) is some(earlier) and earlier.refreshed_as == id
+  claim if succeeds and selected.refresh is some(Refresh { earlier_id, kind }) {
+    state.edits.row(earlier_id) is some(earlier) and earlier.latest_refresh(kind) == id
   }
 
   state.confirm_schema(selected.recipe.table_name, selected.program.schema)
-  if selected.refresh_of is some(earlier_id) {
-    state.check_not_refreshed(earlier_id)  // Another may have been saved since the preview.
-    set_refreshed_as(edit state, earlier_id, id)
+  if selected.refresh is some(Refresh { earlier_id, kind }) {
+    state.check_not_refreshed(earlier_id, kind)  // Another may have been saved since the preview.
+    set_latest_refresh(edit state, earlier_id, kind, id)
   }
 
-  add_pending(edit state, id, :formulas(selected.recipe), selected.rows, by, selected.refresh_of)
+  refresh_of = selected.refresh?.earlier_id
+  add_pending(edit state, id, :formulas(selected.recipe), selected.rows, by, refresh_of)
 }
 
 // Previews an edit's undo, and saves that as a pending edit under a new id. Unlike other previews,
@@ -104,9 +105,9 @@ fn add_pending(
 }
 
 spec fn may_submit(state: State, selected: Selection) -> Bool {
-  earlier_id = selected.refresh_of else return true
+  some(Refresh { earlier_id, kind }) = selected.refresh else return true
   earlier = state.edits.row(earlier_id) else return false
-  last_id = earlier.refreshed_as else return true
+  last_id = earlier.latest_refresh(kind) else return true
   state.edits.row(last_id)?.status is some(:rejected(_))
 }
 
@@ -117,10 +118,13 @@ spec fn has_rows_of(state: State, id: Text, selected: Selection) -> Bool {
   }
 }
 
-fn set_refreshed_as(edit state: State, id: Str, fresh_id: Text?) {
+fn set_latest_refresh(edit state: State, id: Str, kind: Unwritten, fresh_id: Text?) {
   earlier = state.mass_edit(id)
-  if earlier.status is not :accepted(_) { panic("only an accepted edit has rows set aside") }
-  state.edits.put(id, MassEdit { ..earlier, refreshed_as: fresh_id })
+  if earlier.status is not :accepted(_) { panic("only an accepted edit is refreshed") }
+  state.edits.put(id, match kind {
+    :set_aside => MassEdit { ..earlier, refreshed_as: fresh_id }
+    :failed => MassEdit { ..earlier, failed_refreshed_as: fresh_id }
+  })
 }
 
 // Writes each ready row whose preview still stands, and sets the other ready rows aside. Each row
@@ -296,10 +300,12 @@ pub fn forget(edit state: State, id: Str) {
   }
 
   // Once it's gone, nothing would show the earlier edit that this fresh preview was rejected.
-  if decided.status is :rejected(_)
-      and decided.refresh_of is some(earlier_id)
-      and state.edits.get(earlier_id)?.refreshed_as == id {
-    set_refreshed_as(edit state, earlier_id, none)
+  if decided.status is :rejected(_) and decided.refresh_of is some(earlier_id) {
+    for kind in Unwritten.all {
+      if state.edits.get(earlier_id)?.latest_refresh(kind) == id {
+        set_latest_refresh(edit state, earlier_id, kind, none)
+      }
+    }
   }
 
   _ = state.previews.remove_range(:under(id))

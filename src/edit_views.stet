@@ -67,7 +67,7 @@ pub fn of_edit(state: State, id: Str) -> EditView {
     submitted: stamp_view(mass_edit.submitted),
     decided,
     refresh_of: mass_edit.refresh_of,
-    refreshed_as: some(state.fresh_preview_of(id)),
+    refreshed_as: some(state.fresh_preview_of(id, :set_aside)),
     undo_of: mass_edit.undo_of(),
     pending_undo: some(state.pending_undo_of(id)),
   }

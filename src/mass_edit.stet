@@ -16,6 +16,9 @@ pub data Stamp { member_id: Text, name: Text, at: Moment }
 
 pub type Status = pending | accepted(Stamp) | rejected(Stamp)
 
+// The two kinds of row that an accepted edit didn't write. Each kind gets its own fresh preview.
+pub type Unwritten = set_aside | failed
+
 // `ready` and `failed` count the preview's rows.
 pub data MassEdit {
   source: Source,
@@ -23,9 +26,17 @@ pub data MassEdit {
   ready: Size,
   failed: Size,
   status: Status = :pending,
-  refresh_of: Text? = none,    // the edit whose set-aside rows this one previews again
-  refreshed_as: Text? = none,  // its latest fresh preview, which may have been rejected
-  latest_undo: Text? = none,   // which may have been decided, or deleted
+  refresh_of: Text? = none,           // the edit whose unwritten rows this one previews again
+  refreshed_as: Text? = none,         // its set-aside rows' latest fresh preview, even if rejected
+  latest_undo: Text? = none,          // which may have been decided, or deleted
+  failed_refreshed_as: Text? = none,  // like `refreshed_as`, for its failed rows
+}
+
+pub fn MassEdit.latest_refresh(self, kind: Unwritten) -> Text? {
+  match kind {
+    :set_aside => @refreshed_as
+    :failed => @failed_refreshed_as
+  }
 }
 
 pub fn MassEdit.table_name(self) -> Text {

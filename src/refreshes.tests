@@ -100,7 +100,7 @@ fn Family.take_step(edit self, step: Step) {
     :save(number) => {
       if @unsaved.is_empty() { return }
       selected = @unsaved.remove(number % @unsaved.size)
-      id = selected.refresh_of else panic("it's a refresh")
+      id = selected.refresh?.earlier_id else panic("it's a refresh")
       if @is_waiting(id) {
         _ = @save(selected)
       } else {

@@ -3,7 +3,7 @@ import error
 import time { Date }
 import ./failures
 import ./formula { Formula }
-import ./mass_edit { Recipe }
+import ./mass_edit { Recipe, Unwritten }
 import ./parser { Scope }
 import ./plan { Assignment, Preview, Program }
 import ./schema { Cell, Record }
@@ -14,11 +14,14 @@ import ./value { Kind, Value }
 // The bytes are half of what a change may write, which leaves room for records to grow in between.
 pub data Limits { rows: Size = 20_000, bytes: Size = 32 << 20 }
 
+// Which rows of which edit a fresh preview is made from.
+pub data Refresh { earlier_id: Text, kind: Unwritten }
+
 // An edit that has been previewed, and isn't saved yet. Only this module can make one.
 pub type Selection {
   pub readonly recipe: Recipe,
   pub readonly program: Program,
-  pub readonly refresh_of: Text? = none,
+  pub readonly refresh: Refresh? = none,
   pub readonly rows: Map<Text, Preview> = Map(),  // by the record's id
   bytes: Int = 0,
   limits: Limits,
@@ -32,7 +35,7 @@ pub fn of_table(
   limits: Limits = Limits {},
 ) -> Selection {
   claim if succeeds {
-    result.is_for(state, recipe, today) and result.refresh_of is none
+    result.is_for(state, recipe, today) and result.refresh is none
   }
 
   claim if succeeds {
@@ -64,7 +67,7 @@ pub fn of_set_aside(state: State, id: Str, today: Date) -> Selection {
     state.edits.row(id) is some(earlier)
       and earlier.source is :formulas(recipe)
       and result.is_for(state, recipe, today)
-      and result.refresh_of == id
+      and result.refresh == Refresh { earlier_id: id, kind: :set_aside }
   }
 
   claim if succeeds {
@@ -78,17 +81,21 @@ pub fn of_set_aside(state: State, id: Str, today: Date) -> Selection {
   }
 
   // Whatever its records and formulas would give now.
-  claim if state.fresh_preview_of(id) is not none { fails error.Error { status: 409, .. } }
+  claim if state.fresh_preview_of(id, :set_aside) is not none {
+    fails error.Error { status: 409, .. }
+  }
+
   claim if state.edits.row(id)?.source is some(:undo(_)) { fails error.Error { status: 409, .. } }
 
   recipe = state.recipe_of(id)
-  state.check_not_refreshed(id)
+  state.check_not_refreshed(id, :set_aside)
   if state.conflicts.count_under(id) == 0 {
     fail error.conflict("the edit has set no rows aside", code: "nothing_set_aside")
   }
 
   program = compile(state, recipe, today)
-  var selection = Selection { recipe, program, refresh_of: id, limits: Limits {} }
+  refresh = Refresh { earlier_id: id, kind: :set_aside }
+  var selection = Selection { recipe, program, refresh, limits: Limits {} }
   keys = state.conflicts.keys_in(:under(id))
   for done, (_, record_id) in keys {
     invariant every each: Text {

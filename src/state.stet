@@ -3,7 +3,7 @@ import error
 import server/saved_state { Tx }
 import server/store
 import ./access { Role }
-import ./mass_edit { MassEdit, Recipe, Undo }
+import ./mass_edit { MassEdit, Recipe, Undo, Unwritten }
 import ./plan { Conflict, Plan, Preview }
 import ./schema { Record, Schema }
 
@@ -45,17 +45,18 @@ pub fn State.recipe_of(self, id: Str) -> Recipe {
   recipe
 }
 
-// The edit's fresh preview that's pending or was accepted. If it has none, it can be refreshed. One
-// that has been deleted counts as accepted, since deleting a rejected one clears `refreshed_as`.
-pub fn State.fresh_preview_of(self, id: Str) -> Text? {
-  latest_id = try @edits.get(id)?.refreshed_as
+// The fresh preview of those rows that's pending or was accepted. If they have none, they can be
+// refreshed. One that has been deleted counts as accepted, since deleting a rejected one clears the
+// edit's link to it.
+pub fn State.fresh_preview_of(self, id: Str, kind: Unwritten) -> Text? {
+  latest_id = try @edits.get(id)?.latest_refresh(kind)
   if @edits.get(latest_id)?.status is some(:rejected(_)) { none } else { latest_id }
 }
 
-// An edit has one fresh preview, apart from rejected ones. With two of a row, the second would be
-// set aside by the first, and refreshing that would apply the formula to the row twice.
-pub fn State.check_not_refreshed(self, id: Str) {
-  if @fresh_preview_of(id) is not none {
+// Each kind of row has one fresh preview, apart from rejected ones. With two of a row, the second
+// would be set aside by the first, and refreshing that would apply the formula to the row twice.
+pub fn State.check_not_refreshed(self, id: Str, kind: Unwritten) {
+  if @fresh_preview_of(id, kind) is not none {
     fail error.conflict("its rows already have a fresh preview", code: "already_refreshed")
   }
 }
@@ -120,22 +121,28 @@ pub State is saved_state.Stored {
     one_fresh_preview = edits.all_changes(before.edits, (id, old_edit, new_edit) => {
       new = new_edit else return true
       if old_edit is none and new.refresh_of is some(earlier_id) {
-        if not is_refresh(before, after, earlier_id, id) { return false }
+        of_set_aside = is_refresh(before, after, earlier_id, :set_aside, id)
+        of_failed = is_refresh(before, after, earlier_id, :failed, id)
+        if of_set_aside == of_failed { return false }
       }
 
-      if new.refreshed_as == old_edit?.refreshed_as { return true }
-      fresh_id = new.refreshed_as else return before.fresh_preview_of(id) is none
-      is_refresh(before, after, id, fresh_id)
+      Unwritten.all.all(kind => {
+        if new.latest_refresh(kind) == old_edit?.latest_refresh(kind) { return true }
+        fresh_id = new.latest_refresh(kind) else return before.fresh_preview_of(id, kind) is none
+        is_refresh(before, after, id, kind, fresh_id)
+      })
     })
 
-    kept_one_fresh_preview =
-      tx.keeps_rule("an edit has one fresh preview, apart from rejected ones", one_fresh_preview)
+    kept_one_fresh_preview = tx.keeps_rule(
+      "an edit has one fresh preview of each kind, apart from rejected ones",
+      one_fresh_preview,
+    )
     proved require kept_one_fresh_preview
 
     rows_given_back = edits.all_changes(before.edits, (id, old_edit, new_edit) => {
       some(MassEdit { status: :rejected(_), refresh_of: some(earlier_id), .. }) =
         (new_edit else old_edit) else return true
-      after.fresh_preview_of(earlier_id) != id
+      Unwritten.all.all(kind => after.fresh_preview_of(earlier_id, kind) != id)
     })
 
     kept_rows_given_back = tx.keeps_rule(
@@ -267,17 +274,18 @@ fn is_next_step(was: MassEdit, new: MassEdit) -> Bool {
   match was.status {
     :pending => new == MassEdit { ..was, status: new.status }
     :accepted(_) => {
-      new == MassEdit { ..was, refreshed_as: new.refreshed_as, latest_undo: new.latest_undo }
+      MassEdit { refreshed_as, failed_refreshed_as, latest_undo, .. } = new
+      new == MassEdit { ..was, refreshed_as, failed_refreshed_as, latest_undo }
     }
     :rejected(_) => false
   }
 }
 
-// Whether the change adds `fresh_id` as the fresh preview of an edit that had none.
-fn is_refresh(before: State, after: State, id: Str, fresh_id: Str) -> Bool {
-  before.fresh_preview_of(id) is none
+// Whether the change adds `fresh_id` as the fresh preview of rows that had none.
+fn is_refresh(before: State, after: State, id: Str, kind: Unwritten, fresh_id: Str) -> Bool {
+  before.fresh_preview_of(id, kind) is none
     and not before.edits.has(fresh_id)
-    and after.edits.get(id)?.refreshed_as == fresh_id
+    and after.edits.get(id)?.latest_refresh(kind) == fresh_id
     and after.edits.get(fresh_id)?.refresh_of == id
 }
 

@@ -132,51 +132,75 @@ test "an edit can't be rewritten, reopened or made as already accepted" {
   expect refusal(:admin, accepted, state => state.edits.put("e", doubling)) == rule
 }
 
-fn set_refreshed_as(edit state: State, id: Str, fresh_id: Text?) {
-  state.edits.put(id, MassEdit { ..state.mass_edit(id), refreshed_as: fresh_id })
+fn link(edit state: State, id: Str, kind: Unwritten, fresh_id: Text?) {
+  state.edits.put(id, match kind {
+    :set_aside => MassEdit { ..state.mass_edit(id), refreshed_as: fresh_id }
+    :failed => MassEdit { ..state.mass_edit(id), failed_refreshed_as: fresh_id }
+  })
 }
 
-fn add_fresh_preview(edit state: State, id: Str, fresh_id: Str, status: Status = :pending) {
+fn add_fresh_preview(
+  edit state: State,
+  id: Str,
+  kind: Unwritten,
+  fresh_id: Str,
+  status: Status = :pending,
+) {
   state.edits.put(fresh_id, MassEdit { ..doubling, status, refresh_of: id })
-  set_refreshed_as(edit state, id, fresh_id)
+  link(edit state, id, kind, fresh_id)
 }
 
 // The edit e was accepted, and has the fresh preview f.
-fn refreshed(status: Status) -> State {
+fn refreshed(kind: Unwritten, status: Status) -> State {
   var state = example()
   mark_accepted(edit state)
-  add_fresh_preview(edit state, "e", "f", status)
+  add_fresh_preview(edit state, "e", kind, "f", status)
   state
 }
 
-const one_fresh_preview = "an edit has one fresh preview, apart from rejected ones"
+const one_fresh_preview = "an edit has one fresh preview of each kind, apart from rejected ones"
 
 test "a fresh preview that's pending or was accepted can't be replaced or forgotten" {
-  var before = refreshed(each(:pending, :accepted(stamp)))
+  kind = each(Unwritten.all)
+  var before = refreshed(kind, each(:pending, :accepted(stamp)))
   if before.mass_edit("f").status is :accepted(_) and each(false, true) { before.edits.remove("f") }
-  expect refusal(:admin, before, state => add_fresh_preview(edit state, "e", "g"))
+  expect refusal(:admin, before, state => add_fresh_preview(edit state, "e", kind, "g"))
     == one_fresh_preview
-  expect refusal(:admin, before, state => set_refreshed_as(edit state, "e", none))
-    == one_fresh_preview
+  expect refusal(:admin, before, state => link(edit state, "e", kind, none)) == one_fresh_preview
 }
 
 test "an edit and its new fresh preview have to name each other" {
-  var before = refreshed(:rejected(stamp))
-  if each(false, true) { set_refreshed_as(edit before, "e", none) }
-  expect refusal(:analyst, before, state => add_fresh_preview(edit state, "e", "g")) == ""
+  kind = each(Unwritten.all)
+  var before = refreshed(kind, :rejected(stamp))
+  if each(false, true) { link(edit before, "e", kind, none) }
+  expect refusal(:analyst, before, state => add_fresh_preview(edit state, "e", kind, "g")) == ""
 
   unnamed = MassEdit { ..doubling, refresh_of: "e" }
   expect refusal(:admin, before, state => state.edits.put("g", unnamed)) == one_fresh_preview
-  expect refusal(:admin, before, state => set_refreshed_as(edit state, "e", "g"))
-    == one_fresh_preview
+  expect refusal(:admin, before, state => link(edit state, "e", kind, "g")) == one_fresh_preview
+}
+
+test "set-aside and failed rows each get a fresh preview, and can't share one" {
+  (kind, other): (Unwritten, Unwritten) = each((:set_aside, :failed), (:failed, :set_aside))
+  before = refreshed(kind, each(:pending, :accepted(stamp)))
+  expect refusal(:analyst, before, state => add_fresh_preview(edit state, "e", other, "g")) == ""
+  expect refusal(:admin, before, state => link(edit state, "e", other, "f")) == one_fresh_preview
+
+  for_both = refusal(:admin, refreshed(kind, :rejected(stamp)), state => {
+    add_fresh_preview(edit state, "e", kind, "g")
+    link(edit state, "e", other, "g")
+  })
+
+  expect for_both == one_fresh_preview
 }
 
 test "a rejected fresh preview can't be deleted while its edit names it" {
-  var before = refreshed(:rejected(stamp))
+  kind = each(Unwritten.all)
+  var before = refreshed(kind, :rejected(stamp))
   expect refusal(:admin, before, state => state.edits.remove("f"))
     == "a fresh preview that was rejected never stops another, even once it's deleted"
 
-  set_refreshed_as(edit before, "e", none)
+  link(edit before, "e", kind, none)
   expect refusal(:admin, before, state => state.edits.remove("f")) == ""
 }
 
@@ -287,12 +311,13 @@ test "an undo can't have a row that was set aside, undone or never selected" {
   expect refusal(:admin, before, state => add_undo(edit state, "u")) == undo_reverses
 }
 
-type Paperwork = submit | refresh | undo | reject | delete
+type Paperwork = submit | refresh | refresh_failed | undo | reject | delete
 
 fn Paperwork.apply(self, edit state: State) {
   match self {
     :submit => state.edits.put("f", doubling)
-    :refresh => add_fresh_preview(edit state, "done", "f")
+    :refresh => add_fresh_preview(edit state, "done", :set_aside, "f")
+    :refresh_failed => add_fresh_preview(edit state, "done", :failed, "f")
     :undo => {
       state.edits.put("u", MassEdit {
         ..undoing,
