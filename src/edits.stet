@@ -22,6 +22,7 @@ pub fn add_routes(edit router: http.Router<Text>) {
     group.write("POST /edits", submit)
     group.write("POST /edits/:id/accept", accept)
     group.write("POST /edits/:id/refresh", refresh)
+    group.write("POST /edits/:id/refresh-failed", refresh_failed)
     group.write("POST /edits/:id/undo", undo)
     group.write("POST /edits/:id/reject", reject)
     group.write("DELETE /edits/:id", delete)
@@ -42,6 +43,10 @@ fn submit(analyst: Analyst, request: Request, new: NewEdit) -> Response {
 
 fn refresh(analyst: Analyst, request: Request, id: Str) -> Response {
   preview_and_save(analyst, request, (state, today) => selection.of_set_aside(state, id, today))
+}
+
+fn refresh_failed(analyst: Analyst, request: Request, id: Str) -> Response {
+  preview_and_save(analyst, request, (state, today) => selection.of_failed(state, id, today))
 }
 
 // The preview is worked out on a snapshot, so other writers don't wait for it. A record that

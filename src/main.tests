@@ -1027,6 +1027,197 @@ test "an edit that an earlier release accepted can be undone" with scenarios {
   })
 }
 
+fn refresh_failed(client: TestClient, id: Str) -> Reply {
+  client.post("/edits/{id}/refresh-failed", "")
+}
+
+// The month and day that each ticket is due.
+fn due_days(client: TestClient) -> List<Text> {
+  due_dates(client).map(date => Text(date.trim_prefix("2027-")))
+}
+
+// The accepted edit `first` wrote the first of five tickets, set the second aside and failed on the
+// others, which have no priority.
+data Failing { ann: TestClient, mia: TestClient, ids: List<Text>, first: Text }
+
+fn with_failed_rows(scenario: fn(Failing)) {
+  with_team((ann, mia) => {
+    expect mia.post("/tables", tickets).status() == 201
+    records = ["1", "2", "null", "null", "null"].map(priority => {
+      `{"status":"open","due":"2027-03-10","priority":` + priority + "}"
+    })
+
+    added = ann.post("/tables/tickets/records", "\{\"records\":[{records.join(",")}]}")
+    ids = List.filled_by(5, at => added.text_at("ids.{at}"))
+    first = push_back(ann)
+    _ = change(ann, ids[1], `{"priority":6}`)
+    expect accept(mia, first).json_at("rows") == one_one_and_three
+    scenario(Failing { ann, mia, ids, first })
+  })
+}
+
+const one_one_and_three =
+  `{"ready":0,"failed":3,"written":1,"set_aside":1,"discarded":0,"undone":0}`
+
+// Each of an edit's rows, as its ticket's number, its status and any value that it has for `field`.
+fn outline(client: TestClient, id: Str, ids: [Text], field: Str = "due") -> List<Text> {
+  json.decode<List<ShownRow>>(client.get("/edits/{id}/rows").json_at("items")).map(row => {
+    number = 1 + (ids.find(row.record) else panic("it's one of the tickets"))
+    set = row.set else return "{number} {row.status}"
+    "{number} {row.status} {set[field].value.as_text() else "?"}"
+  })
+}
+
+test "failed rows get a fresh preview as they are now, which a manager accepts" with scenarios {
+  with_failed_rows(Failing { ann, mia, ids, first } => {
+    _ = change(ann, ids[2], `{"priority":3}`)
+    _ = change(ann, ids[3], `{"priority":4,"due":"2027-03-20"}`)
+    records = ann.get("/tables/tickets/records").body
+    (earlier, earlier_rows) = (ann.get("/edits/{first}").body, ann.get("/edits/{first}/rows").body)
+    made = refresh_failed(ann, first)
+    fresh = made.text_at("id")
+    expect made.status() == 201 and made.text_at("status") == "pending"
+    expect made.text_at("refresh_of") == first and made.text_at("filter") == "status = 'open'"
+    expect made.json_at("set") == `{"due":"due + priority"}`
+    expect ann.get("/edits").json_at("items.0") == made.body
+    expect ann.get("/tables/tickets/records").body == records
+    expect outline(ann, fresh, ids) == ["3 ready 2027-03-13", "4 ready 2027-03-24", "5 failed"]
+    expect ann.get("/edits/{first}").body == earlier
+
+    expect accept(ann, fresh).status() == 403
+    expect accept(mia, fresh).status() == 200
+    expect due_days(ann) == ["03-11", "03-10", "03-13", "03-24", "03-10"]
+    expect ann.get("/edits/{first}").json_at("rows") == one_one_and_three
+    expect ann.get("/edits/{first}/rows").body == earlier_rows
+    expect refreshed_as(ann, first) is none
+  })
+}
+
+test "a failed row that's gone or no longer matches is left out" with scenarios {
+  with_failed_rows(Failing { ann, ids, first, .. } => {
+    _ = ann.delete("/tables/tickets/records/{ids[2]}")
+    _ = change(ann, ids[3], `{"status":"closed","priority":4}`)
+    _ = change(ann, ids[4], `{"priority":5}`)
+    fresh = refresh_failed(ann, first).text_at("id")
+    expect outline(ann, fresh, ids) == ["5 ready 2027-03-15"]
+
+    // It's saved even if that leaves none.
+    _ = reject(ann, fresh)
+    _ = ann.delete("/tables/tickets/records/{ids[4]}")
+    empty = refresh_failed(ann, first)
+    expect empty.status() == 201 and outline(ann, empty.text_at("id"), ids).is_empty()
+  })
+}
+
+test "rows that fail again are previewed from the fresh preview" with scenarios {
+  with_failed_rows(Failing { ann, mia, ids, first } => {
+    _ = change(ann, ids[2], `{"priority":3}`)
+    fresh = refresh_failed(ann, first).text_at("id")
+    _ = accept(mia, fresh)
+    kill()
+    start([])
+    _ = change(ann, ids[3], `{"priority":4}`)
+    expect is_already_refreshed(refresh_failed(ann, first))
+    last = refresh_failed(ann, fresh)
+    expect last.text_at("refresh_of") == fresh
+    expect outline(ann, last.text_at("id"), ids) == ["4 ready 2027-03-14", "5 failed"]
+  })
+}
+
+test "failed and set-aside rows are dealt with at once, in either order" with scenarios {
+  with_failed_rows(Failing { ann, mia, ids, first } => {
+    _ = change(ann, ids[2], `{"priority":3}`)
+    (of_failed, of_set_aside) = if each(true, false) {
+      earlier = refresh_failed(ann, first).text_at("id")
+      (earlier, refresh(ann, first).text_at("id"))
+    } else {
+      earlier = refresh(ann, first).text_at("id")
+      (refresh_failed(ann, first).text_at("id"), earlier)
+    }
+
+    expect outline(ann, of_set_aside, ids) == ["2 ready 2027-03-16"]
+    expect refreshed_as(ann, first) == of_set_aside
+    for id in [of_failed, of_set_aside] { _ = accept(mia, id) }
+    expect due_days(ann) == ["03-11", "03-16", "03-13", "03-10", "03-10"]
+  })
+}
+
+test "a fresh preview of failed rows is refreshed and undone like any other" with scenarios {
+  with_failed_rows(Failing { ann, mia, ids, first } => {
+    _ = change(ann, ids[2], `{"priority":3}`)
+    _ = change(ann, ids[3], `{"priority":4}`)
+    fresh = refresh_failed(ann, first).text_at("id")
+    _ = change(ann, ids[2], `{"priority":7}`)
+    _ = accept(mia, fresh)
+    expect outline(ann, fresh, ids)
+      == ["3 set_aside 2027-03-13", "4 written 2027-03-14", "5 failed"]
+
+    _ = accept(mia, refresh(ann, fresh).text_at("id"))
+    expect due_days(ann) == ["03-11", "03-10", "03-17", "03-14", "03-10"]
+    _ = accept(mia, undo(ann, fresh).text_at("id"))
+    expect due_days(ann) == ["03-11", "03-10", "03-17", "03-10", "03-10"]
+    expect is_already_refreshed(refresh_failed(ann, first))
+  })
+}
+
+test "rows whose filter failed are previewed again, once their edit is accepted" with scenarios {
+  with_failed_rows(Failing { ann, mia, ids, .. } => {
+    (id, rejected) = (mark_urgent(ann), mark_urgent(ann))
+    _ = reject(ann, rejected)
+    for other in [id, rejected] {
+      expect is_refused(refresh_failed(ann, other), "nothing_failed")
+    }
+
+    _ = accept(mia, id)
+    _ = change(ann, ids[2], `{"priority":3}`)
+    _ = change(ann, ids[3], `{"priority":1}`)
+    fresh = refresh_failed(ann, id).text_at("id")
+    expect outline(ann, fresh, ids, "status") == ["3 ready urgent", "5 failed"]
+  })
+}
+
+fn mark_urgent(client: TestClient) -> Text {
+  submit(client, "priority > 1", [("status", "'urgent'")]).text_at("id")
+}
+
+test "failed rows aren't previewed for a guest, an undo or an edit that has none" with scenarios {
+  with_failed_rows(Failing { ann, mia, ids, first } => {
+    guest = add_person(log_in_admin(), "gus", :guest).client
+    expect refresh_failed(guest, first).status() == 403
+
+    fresh = refresh(ann, first).text_at("id")
+    _ = accept(mia, fresh)
+    expect is_refused(refresh_failed(ann, fresh), "nothing_failed")
+    expect refresh_failed(ann, "unknown").status() == 404
+
+    // That holds for an undo that's accepted and has a failed row, too.
+    _ = change(ann, ids[0], `{"due":"2027-04-01"}`)
+    undoing = undo(ann, first).text_at("id")
+    expect is_refused(refresh_failed(ann, undoing), "is_undo")
+    expect accept(mia, undoing).int_at("rows.failed") == 1
+    expect is_refused(refresh_failed(ann, undoing), "is_undo")
+  })
+}
+
+test "failed rows get another fresh preview only once the last is rejected" with scenarios {
+  with_failed_rows(Failing { ann, mia, ids, first } => {
+    of_set_aside = refresh(ann, first).text_at("id")
+    unwanted = refresh_failed(ann, first).text_at("id")
+    expect is_already_refreshed(refresh_failed(mia, first))
+    _ = reject(ann, unwanted)
+    if each(false, true) { expect mia.delete("/edits/{unwanted}").status() == 204 }
+    expect refreshed_as(ann, first) == of_set_aside
+
+    _ = change(ann, ids[2], `{"priority":3}`)
+    fresh = refresh_failed(ann, first).text_at("id")
+    _ = accept(mia, fresh)
+    _ = reject(ann, of_set_aside)
+    for id in [fresh, of_set_aside] { expect mia.delete("/edits/{id}").status() == 204 }
+    expect is_already_refreshed(refresh_failed(ann, first))
+    expect due_days(ann) == ["03-11", "03-10", "03-13", "03-10", "03-10"]
+  })
+}
+
 // Takes each step on the server and in a plain model. The tables t and t2 have the same fields, so
 // an edit that strayed into the other one would be noticed.
 type History {
@@ -1285,6 +1476,7 @@ fn set_up_team(name: Str) -> Customer {
   expect analyst.patch("/tables/{name}/records/{ids[0]}", changes).status() == 200
   for id in edits[..2] { expect accept(manager, id).status() == 200 }
   expect refresh(analyst, edits[0]).status() == 201
+  expect refresh_failed(analyst, edits[0]).status() == 201
   expect undo(analyst, edits[0]).status() == 201
   expect submit(analyst, "true", [("title", "status"), ("status", "title")], name).status() == 201
   expect reject(analyst, push_back(analyst, name)).status() == 200

@@ -93,13 +93,37 @@ pub fn of_set_aside(state: State, id: Str, today: Date) -> Selection {
     fail error.conflict("the edit has set no rows aside", code: "nothing_set_aside")
   }
 
-  program = compile(state, recipe, today)
   refresh = Refresh { earlier_id: id, kind: :set_aside }
+  of_rows(state, recipe, today, refresh, state.conflicts.keys_in(:under(id)))
+}
+
+// Does the same for the rows that failed in an accepted edit.
+pub fn of_failed(state: State, id: Str, today: Date) -> Selection {
+  recipe = state.recipe_of(id)
+  earlier = state.mass_edit(id)
+  if earlier.status is not :accepted(_) or earlier.failed == 0 {
+    fail error.conflict("the edit isn't accepted, or has no failed rows", code: "nothing_failed")
+  }
+
+  state.check_not_refreshed(id, :failed)
+  keys =
+    state.previews.keys_in(:under(id)).filter(key => state.previews.get(key) is some(:failed(_)))
+  of_rows(state, recipe, today, Refresh { earlier_id: id, kind: :failed }, keys)
+}
+
+// Previews the records of some of the earlier edit's rows, as they are now.
+fn of_rows(
+  state: State,
+  recipe: Recipe,
+  today: Date,
+  refresh: Refresh,
+  keys: [(Text, Text)],
+) -> Selection {
+  program = compile(state, recipe, today)
   var selection = Selection { recipe, program, refresh, limits: Limits {} }
-  keys = state.conflicts.keys_in(:under(id))
   for done, (_, record_id) in keys {
     invariant every each: Text {
-      if keys[..done].has((id, each)) {
+      if keys[..done].has((refresh.earlier_id, each)) {
         selection.is_right_about(each, state.records.row((recipe.table_name, each)))
       } else {
         not selection.rows.has(each)
