@@ -992,9 +992,9 @@ test "whatever fails, an undo's records and its original's rows change together"
 const journal_before_undo: [u8] = embed "../test/data/before_undo.journal"
 
 // A test can't check a password that the real program hashed, so this adds another admin.
-fn with_data_before_undo(scenario: fn(TestClient)) {
+fn with_data(journal: [u8], scenario: fn(TestClient)) {
   settings: List<Str> = ["ADMIN_NAME=mia", "ADMIN_PASSWORD=mia password"]
-  scenarios.run(main, settings: settings, files: [("data/state.1", journal_before_undo)], () => {
+  scenarios.run(main, settings: settings, files: [("data/state.1", journal)], () => {
     login = anonymous().post("/login", "name=mia&password=mia+password", :form)
     scenario(as_user("mia").with_login(login))
   })
@@ -1005,7 +1005,7 @@ fn pair(client: TestClient, at: Int) -> Text {
 }
 
 test "the edits that an earlier release saved are as it left them" with scenarios {
-  with_data_before_undo(mia => {
+  with_data(journal_before_undo, mia => {
     edits = mia.get("/edits")
     (fresh, swap) = (edits.text_at("items.0.id"), edits.text_at("items.1.id"))
     expect edits.text_at("items.1.table") == "pairs" and edits.text_at("items.1.filter") == "true"
@@ -1020,7 +1020,7 @@ test "the edits that an earlier release saved are as it left them" with scenario
 }
 
 test "an edit that an earlier release accepted can be undone" with scenarios {
-  with_data_before_undo(mia => {
+  with_data(journal_before_undo, mia => {
     swap = mia.get("/edits").text_at("items.1.id")
     expect accept(mia, undo(mia, swap).text_at("id")).int_at("rows.written") == 1
     expect pair(mia, 0) == `{"a":1,"b":null}` and pair(mia, 1) == `{"a":3,"b":null}`
@@ -1215,6 +1215,21 @@ test "failed rows get another fresh preview only once the last is rejected" with
     for id in [fresh, of_set_aside] { expect mia.delete("/edits/{id}").status() == 204 }
     expect is_already_refreshed(refresh_failed(ann, first))
     expect due_days(ann) == ["03-11", "03-10", "03-13", "03-10", "03-10"]
+  })
+}
+
+// The last release that couldn't preview failed rows wrote this. It has the tickets and the edit of
+// `with_failed_rows`, and that edit's set-aside row has a fresh preview, which was accepted.
+const journal_before_refresh_failed: [u8] = embed "../test/data/before_refresh_failed.journal"
+
+test "rows that failed under an earlier release can be previewed again" with scenarios {
+  with_data(journal_before_refresh_failed, mia => {
+    edits = mia.get("/edits")
+    (of_set_aside, first) = (edits.text_at("items.0.id"), edits.text_at("items.1.id"))
+    _ = change(mia, mia.get("/tables/tickets/records").text_at("items.2.id"), `{"priority":3}`)
+    _ = accept(mia, refresh_failed(mia, first).text_at("id"))
+    expect due_days(mia) == ["03-11", "03-16", "03-13", "03-10", "03-10"]
+    expect refreshed_as(mia, first) == of_set_aside and is_already_refreshed(refresh(mia, first))
   })
 }
 
