@@ -151,6 +151,14 @@ pub State is saved_state.Stored {
     )
     proved require kept_rows_given_back
 
+    // Only guarded, since the rows were picked from an earlier snapshot.
+    only_failed_rows = edits.all_changes(before.edits, (id, old_edit, new_edit) => {
+      fresh_id = new_edit?.failed_refreshed_as else return true
+      old_edit?.failed_refreshed_as == fresh_id or adds_only_failed_rows(before, after, id)
+    })
+
+    tx.guard_rule("a fresh preview of failed rows has only records that failed", only_failed_rows)
+
     aside_by_acceptance = conflicts.all_changes(before.conflicts, ((id, _), _, new_row) => {
       if new_row is none {
         not edits.has(id)
@@ -287,6 +295,13 @@ fn is_refresh(before: State, after: State, id: Str, kind: Unwritten, fresh_id: S
     and not before.edits.has(fresh_id)
     and after.edits.get(id)?.latest_refresh(kind) == fresh_id
     and after.edits.get(fresh_id)?.refresh_of == id
+}
+
+// Whether each row that the change adds is for a record that failed in that edit.
+fn adds_only_failed_rows(before: State, after: State, id: Str) -> Bool {
+  after.previews.all_changes(before.previews, ((_, record_id), _, _) => {
+    before.previews.get((id, record_id)) is some(:failed(_))
+  })
 }
 
 // Whether the change adds `undo_id` as the undo of an edit that had no pending one.

@@ -1,7 +1,7 @@
 // These tests break each rule in `State.rules` on purpose. The routes never do, so nothing else
 // would notice if a rule were weakened or removed.
 import ./mass_edit { Recipe, Stamp, Status, Undo }
-import ./plan { Plan, Write }
+import ./plan { Failure, Plan, Write }
 import ./schema { Cell, Field }
 import ./value { Number }
 
@@ -202,6 +202,23 @@ test "a rejected fresh preview can't be deleted while its edit names it" {
 
   link(edit before, "e", kind, none)
   expect refusal(:admin, before, state => state.edits.remove("f")) == ""
+}
+
+test "a fresh preview of failed rows can't have one that was written, set aside or left out" {
+  var before = example()
+  mark_accepted(edit before)
+  if each(false, true) { before.conflicts.put(("e", "a"), :deleted) }
+  before.previews.put(("e", "c"), :failed(Failure { column: 0, problem: :blank_value, seen: [] }))
+
+  rule = "a fresh preview of failed rows has only records that failed"
+  for (record_id, expected) in [("a", rule), ("b", rule), ("c", "")] {
+    broken = refusal(:analyst, before, state => {
+      add_fresh_preview(edit state, "e", :failed, "f")
+      state.previews.put(("f", record_id), one_to(2))
+    })
+
+    expect broken == expected
+  }
 }
 
 test "a row is set aside only as its edit is accepted, and stays so" {
