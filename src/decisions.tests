@@ -36,11 +36,14 @@ fn Example.effect(self, row: [Int; 3]) -> Effect? {
   }
 }
 
+fn Example.fails_for(self, row: [Int; 3]) -> Bool { self is :ratio and row[2] != 1 and row[1] == 0 }
+
 data ModelEdit {
   example: Example,
   copies: Map<Int, [Int; 3]>,
   is_accepted: Bool = false,
   is_refreshed: Bool = false,
+  are_failed_refreshed: Bool = false,
   set_aside: List<Int> = [],
 }
 
@@ -71,13 +74,14 @@ fn save(edit state: State, selected: Selection) {
   submit(edit state, "{state.edits.size()}", selected, stamp)
 }
 
-// `accept` and `refresh` count back from the newest edit.
+// `accept`, `refresh` and `refresh_failed` count back from the newest edit.
 type Step =
   | set(Small, Small, Small)
   | delete(Small)
   | submit(Example)
   | accept(Small)
   | refresh(Small)
+  | refresh_failed(Small)
 
 test "any history of changes and edits agrees with a plain model" (
   start: [[Small; 3]; 3],
@@ -132,6 +136,21 @@ test "any history of changes and edits agrees with a plain model" (
         copies.retain((id, _) => set_aside.has(id))
         model.edits.push(ModelEdit { example, copies })
         save(edit state, selection.of_set_aside(state, "{at}", today))
+      }
+      :refresh_failed(back) => {
+        at = Size.of(model.edits.size - 1 - back) else continue
+        earlier = copy model.edits[at]
+        failed = earlier.copies.keys().filter(id => earlier.example.fails_for(earlier.copies[id]))
+        if not earlier.is_accepted or failed.is_empty() or earlier.are_failed_refreshed {
+          expect selection.of_failed(state, "{at}", today) fails error.Error { status: 409, .. }
+          continue
+        }
+
+        model.edits[at].are_failed_refreshed = true
+        var copies = copy model.rows
+        copies.retain((id, _) => failed.has(id))
+        model.edits.push(ModelEdit { example: earlier.example, copies })
+        save(edit state, selection.of_failed(state, "{at}", today))
       }
     }
 

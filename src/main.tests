@@ -1261,6 +1261,7 @@ type Step =
   | accept
   | reject
   | refresh
+  | refresh_failed
   | undo
   | forget
   | crash
@@ -1276,6 +1277,7 @@ const usual_steps: List<Step> = [
   :accept,
   :accept,
   :refresh,
+  :refresh_failed,
   :undo,
 ]
 
@@ -1315,7 +1317,8 @@ fn History.take_step(edit self, step: Step) {
       rows = formulas.preview(@records[name], time.date(Clock.now()))
       @edits.push((name, ModelEdit { id, formulas, rows }))
     }
-    :accept | :reject | :refresh | :undo | :forget => if @edit_for(step) is some(at) {
+    :accept | :reject | :refresh | :refresh_failed | :undo | :forget => if @edit_for(step)
+        is some(at) {
       @act_on(at, step)
     }
     :crash => {
@@ -1340,11 +1343,14 @@ fn History.edit_for(edit self, step: Step) -> Size? {
 fn refusal_of(step: Step, target: ModelEdit) -> Text? {
   match step {
     :accept | :reject if target.status != "pending" => "already_decided"
-    :refresh | :undo if target.undo_of is not none => "is_undo"
+    :refresh | :refresh_failed | :undo if target.undo_of is not none => "is_undo"
     :undo if target.pending_undo is not none => "undo_pending"
     :undo if target.ids_with("written").is_empty() => "nothing_to_undo"
     :refresh if target.ids_with("set_aside").is_empty() => "nothing_set_aside"
     :refresh if target.refreshed_as is not none => "already_refreshed"
+    :refresh_failed if target.status != "accepted" => "nothing_failed"
+    :refresh_failed if target.ids_with("failed").is_empty() => "nothing_failed"
+    :refresh_failed if target.failed_refreshed_as is not none => "already_refreshed"
     :forget if target.status == "pending" => "still_pending"
     else => none
   }
@@ -1356,7 +1362,7 @@ fn History.act_on(edit self, at: Size, step: Step) {
   reply = if step is :forget {
     @write("DELETE", path)
   } else {
-    @write("POST", "{path}/{step.name}")
+    @write("POST", "{path}/{step.name.replace("_", "-")}")
   }
 
   if refusal_of(step, target) is some(code) {
@@ -1370,15 +1376,22 @@ fn History.act_on(edit self, at: Size, step: Step) {
       @edits[at].1.reject()
       for edit each in @edits {
         if each.1.refreshed_as == target.id { each.1.refreshed_as = none }
+        if each.1.failed_refreshed_as == target.id { each.1.failed_refreshed_as = none }
       }
     }
-    :refresh => {
+    :refresh | :refresh_failed => {
       fresh = reply.text_at("id")
-      @edits[at].1.refreshed_as = fresh
-      var aside = copy @records[name]
-      aside.retain((id, _) => target.ids_with("set_aside").has(id))
+      if step is :refresh {
+        @edits[at].1.refreshed_as = fresh
+      } else {
+        @edits[at].1.failed_refreshed_as = fresh
+      }
+
+      wanted = target.ids_with(if step is :refresh { "set_aside" } else { "failed" })
+      var records = copy @records[name]
+      records.retain((id, _) => wanted.has(id))
       formulas = target.formulas else panic("an undo is never refreshed")
-      rows = formulas.preview(aside, time.date(Clock.now()))
+      rows = formulas.preview(records, time.date(Clock.now()))
       @edits.push((name, ModelEdit { id: fresh, formulas, rows, refresh_of: target.id }))
     }
     :undo => {

@@ -49,7 +49,8 @@ pub data ModelEdit {
   rows: List<PreviewedRow>,
   status: Text = "pending",
   refresh_of: Text? = none,
-  refreshed_as: Text? = none,  // its fresh preview that's pending or was accepted
+  refreshed_as: Text? = none,  // its set-aside rows' fresh preview that's pending or was accepted
+  failed_refreshed_as: Text? = none,  // the same for its failed rows
   undo_of: Text? = none,
   pending_undo: Text? = none,
 }
