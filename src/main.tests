@@ -1218,6 +1218,79 @@ test "failed rows get another fresh preview only once the last is rejected" with
   })
 }
 
+test "a preview of failed rows is retried like any other, and outlasts its edit" with scenarios {
+  with_failed_rows(Failing { ann, mia, ids, first } => {
+    _ = change(ann, ids[2], `{"priority":3}`)
+    retrying = ann.with_header("idempotency-key", "k")
+    made = refresh_failed(retrying, first)
+    expect refresh(retrying, first).text_at("error") == "key_reused"
+    expect mia.delete("/edits/{first}").status() == 204
+
+    again = refresh_failed(retrying, first)
+    expect (again.status(), again.body) == (201, made.body)
+    expect refresh_failed(ann, first).status() == 404
+    expect accept(mia, made.text_at("id")).int_at("rows.written") == 1
+  })
+}
+
+test "previews of failed and set-aside rows that race make one of each" with scenarios {
+  with_failed_rows(Failing { ann, first, .. } => {
+    replies = simulate(only: [], () => {
+      tasks.map_index(3, at => if at == 0 {
+        refresh(ann, first)
+      } else {
+        refresh_failed(ann, first)
+      })
+    })
+
+    expect refreshed_as(ann, first) == replies[0].text_at("id")
+    expect replies[1..].count(reply => reply.status() == 201) == 1
+    expect replies[1..].count(reply => is_already_refreshed(reply)) == 1
+    expect is_already_refreshed(refresh_failed(ann, first))
+  })
+}
+
+test "previews that race with an accept, a reject and a delete write a failed row once"
+    with scenarios {
+  with_failed_rows(Failing { ann, mia, ids, first } => {
+    _ = change(ann, ids[2], `{"priority":3}`)
+    fresh = refresh_failed(ann, first).text_at("id")
+    _ = simulate(only: [], () => tasks.map_index(3, at => match at {
+      0 => accept(mia, fresh)
+      1 => {
+        _ = reject(ann, fresh)
+        mia.delete("/edits/{fresh}")
+      }
+      else => refresh_failed(ann, first)
+    }))
+
+    _ = refresh_failed(ann, first)
+    edits = ann.get("/edits")
+    for at in 0..edits.int_at("items.size") {
+      id = edits.text_at("items.{at}.id")
+      _ = accept(mia, id)
+      if id != first { expect is_refused(refresh(ann, id), "nothing_set_aside") }
+    }
+
+    expect due_days(ann) == ["03-11", "03-10", "03-13", "03-10", "03-10"]
+  })
+}
+
+test "whatever fails, a preview of failed rows is saved whole or not at all, and only once"
+    with scenarios {
+  set_time_limit(120s)
+  with_failed_rows(Failing { ann, ids, first, .. } => {
+    retrying = ann.with_header("idempotency-key", "k")
+    reply = simulate(() => refresh_failed(retrying, first))
+    expect ann.get("/edits").int_at("items.size") == 2 or reply.end is not :status(201)
+
+    fresh = refresh_failed(retrying, first).text_at("id")
+    expect ann.get("/edits").int_at("items.size") == 2
+    expect outline(ann, fresh, ids) == ["3 failed", "4 failed", "5 failed"]
+    expect is_already_refreshed(refresh_failed(ann, first))
+  })
+}
+
 // The last release that couldn't preview failed rows wrote this. It has the tickets and the edit of
 // `with_failed_rows`, and that edit's set-aside row has a fresh preview, which was accepted.
 const journal_before_refresh_failed: [u8] = embed "../test/data/before_refresh_failed.journal"
