@@ -196,8 +196,29 @@ fn undo_largest_growth(api: web.Client) {
   }
 }
 
-fn filling_notes(size: Size) -> Text {
-  set = json.object().put("body", "'{"a".repeat(size)}'")
+// Has an edit fail on all 20,000 blank notes, and previews them again once they're filled. That's
+// refused if each is a byte too long for the limit.
+fn refresh_largest_failure(api: web.Client) {
+  failing = accepted_edit(api, setting_notes("upper(body)"))
+  _ = accepted_edit(api, filling_notes(448))
+  status = status_of(api, "POST", "/edits/{failing.id}/refresh-failed", "\{}")
+  if status != 422 { panic("the oversized preview of failed rows got {status}") }
+
+  _ = accepted_edit(api, filling_notes(447))
+  fresh = api.post_json<Edit>("/edits/{failing.id}/refresh-failed", "\{}")
+  if api.post_json<Edit>("/edits/{fresh.id}/accept", "\{}").rows.written != largest_edit {
+    panic("the failed rows weren't written")
+  }
+}
+
+fn accepted_edit(api: web.Client, body: Str) -> Edit {
+  api.post_json<Edit>("/edits/{api.post_json<Edit>("/edits", body).id}/accept", "\{}")
+}
+
+fn filling_notes(size: Size) -> Text { setting_notes("'{"a".repeat(size)}'") }
+
+fn setting_notes(formula: Str) -> Text {
+  set = json.object().put("body", formula)
   json.object().put("table", "notes").put("filter", "true").object("set", set).finish()
 }
 
@@ -258,6 +279,7 @@ fn main() {
   if longest.rows.ready != 1 { panic("the longest formula failed") }
   submit_longest_formulas(api)
   undo_largest_growth(api)
+  refresh_largest_failure(api)
 
   // A value of 8 MB is a bad request, and doesn't run the server's request out of memory.
   huge = `{"values":{"priority":[` + "0,".repeat(4_000_000) + "0]}}"
