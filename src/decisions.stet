@@ -239,8 +239,8 @@ pub proof fn from_preview_to_accept(
 ) {
   spec table_name = selected.recipe.table_name
 
-  // `of_table` and `of_set_aside` claim the first. `submit` claims the second, which stays true
-  // since a preview never changes. `accept` claims the third.
+  // `of_table`, `of_set_aside` and `of_failed` claim the first. `submit` claims the second, which
+  // stays true since a preview never changes. `accept` claims the third.
   require selected.is_right_about(record_id, previewed)
   require has_rows_of(before, id, selected)
   require is_settled(before, after, id, table_name, record_id)

@@ -99,6 +99,32 @@ pub fn of_set_aside(state: State, id: Str, today: Date) -> Selection {
 
 // Does the same for the rows that failed in an accepted edit.
 pub fn of_failed(state: State, id: Str, today: Date) -> Selection {
+  claim if succeeds {
+    state.edits.row(id) is some(earlier)
+      and earlier.source is :formulas(recipe)
+      and result.is_for(state, recipe, today)
+      and result.refresh == Refresh { earlier_id: id, kind: :failed }
+  }
+
+  claim if succeeds {
+    every record_id: Text {
+      if state.previews.row((id, record_id)) is some(:failed(_)) {
+        result.is_right_about(record_id, state.records.row((result.recipe.table_name, record_id)))
+      } else {
+        not result.rows.has(record_id)
+      }
+    }
+  }
+
+  // So no record gets the formula twice, from the edit itself or from its other fresh preview.
+  claim if succeeds {
+    state.edits.row(id)?.status is some(:accepted(_))
+      and state.fresh_preview_of(id, :failed) is none
+      and every record_id, _ in result.rows {
+        state.previews.row((id, record_id)) is not some(:ready(_))
+      }
+  }
+
   recipe = state.recipe_of(id)
   earlier = state.mass_edit(id)
   if earlier.status is not :accepted(_) or earlier.failed == 0 {
@@ -119,6 +145,21 @@ fn of_rows(
   refresh: Refresh,
   keys: [(Text, Text)],
 ) -> Selection {
+  proved require every key in keys { key.0 == refresh.earlier_id }
+  claim if succeeds {
+    result.is_for(state, recipe, today) and result.refresh == refresh
+  }
+
+  claim if succeeds {
+    every id: Text {
+      if keys.has((refresh.earlier_id, id)) {
+        result.is_right_about(id, state.records.row((recipe.table_name, id)))
+      } else {
+        not result.rows.has(id)
+      }
+    }
+  }
+
   program = compile(state, recipe, today)
   var selection = Selection { recipe, program, refresh, limits: Limits {} }
   for done, (_, record_id) in keys {
