@@ -1,6 +1,6 @@
 # Mass edits by formula
 
-An HTTP service for changing thousands of records at once. An analyst submits a filter and some assignments. The service checks their types, previews each result, and records which fields each calculation read. When a manager accepts, rows whose inputs have changed are set aside for a fresh preview, and the others are written exactly as they were shown. An edit that was accepted by mistake can be undone.
+An HTTP service for changing thousands of records at once. An analyst submits a filter and some assignments. The service checks their types, previews each result, and records which fields each calculation read. When a manager accepts, rows whose inputs have changed are set aside for a fresh preview, and the others are written exactly as they were shown. Rows that had no result can be previewed again too. An edit that was accepted by mistake can be undone.
 
 ## Running it
 
@@ -42,9 +42,11 @@ A row of a preview looks like this. `seen` has the values that it relies on.
      "filter_reads": ["status"],
      "set": {"due": {"value": "2027-04-02", "reads": ["due", "priority"]}}}
 
-A row is `ready` until its edit is decided, and then `written`, `set_aside` (with a `conflict` that names the changed fields) or `discarded`. A written row may later be `undone`. One whose filter or formula has no result, as on a division by zero, is `failed`. It has a `problem`, and is never written.
+A row is `ready` until its edit is decided, and then `written`, `set_aside` (with a `conflict` that names the changed fields) or `discarded`. A written row may later be `undone`. One whose filter or formula has no result, as on a division by zero, is `failed`. It has a `problem`, and that edit never writes it.
 
-An edit's `refreshed_as` names its fresh preview that's pending or was accepted. If that's null, any rows that it set aside are still to be dealt with, and it can be refreshed.
+An edit's `refreshed_as` names the fresh preview of its set-aside rows that's pending or was accepted. If that's null, any rows that it set aside are still to be dealt with, and it can be refreshed.
+
+An accepted edit's failed rows get a fresh preview of their own from `refresh-failed`, before, after or alongside that one. It runs the same filter and formulas on those records as they are now, and leaves out any that are deleted or no longer match. Its `refresh_of` names the earlier edit, whose rows stay `failed`. Rows that fail again are previewed from the fresh preview, once it's accepted. Asking the earlier edit again gets 409 `already_refreshed`, unless the fresh preview was rejected. An undo gets 409 `is_undo`, and an edit that isn't accepted or has no failed row gets 409 `nothing_failed`.
 
 An undo is a pending edit with a row for each `written` row of the original, which its `undo_of` names. It has no `filter` or `set`, and runs no formula. A row is `ready` if every field that the original wrote still holds what was written, and it sets those fields to the values that were replaced. Otherwise it's `failed`, with the problem `record_deleted`, or `changed_since` and the fields that differ in `seen`. Accepting an undo works as for any edit, and each row that it writes becomes `undone` in the original. The original's `pending_undo` names the undo until that's decided, and is otherwise null. The rows that are still `written` can then be undone again.
 
@@ -66,6 +68,7 @@ The roles are guest, analyst, manager and admin, and each includes those before 
 | `POST /edits/:id/accept` | manager | |
 | `POST /edits/:id/reject` | its author, or a manager | |
 | `POST /edits/:id/refresh` | analyst | Makes a new edit from the rows that were set aside, and another if that one is rejected |
+| `POST /edits/:id/refresh-failed` | analyst | The same for an accepted edit's failed rows |
 | `POST /edits/:id/undo` | analyst | Makes a new edit that puts back what this one's written rows replaced |
 | `DELETE /edits/:id` | manager | Forgets a decided edit. What it wrote stays, and no new undo of it can be made |
 | `GET /healthz` | anyone | |
@@ -96,7 +99,7 @@ An undo counts only its own rows toward the 32 MiB, and not their records, so th
 
 All the data is in memory, and a preview stays there until its edit is deleted. One of 20,000 short rows takes about 10 MB. When memory is full, writes that add data get 507. Give the server 1 GB or more (`STET_MEMORY`). Even then, one that's completely full may have no room to reject an edit or delete a large one, and needs a higher limit.
 
-Data from a release without undo is upgraded at the first start, and that release can't open it afterward. So take a backup first, if you may want to go back.
+Data from earlier releases opens as it is, or is upgraded at the first start. A release without `refresh-failed` can't open it afterward. So take a backup first, if you may want to go back.
 
 ## What's proved, and what isn't
 
@@ -105,7 +108,7 @@ Proved of formulas:
 - `and` and `or` read their right side only if the left doesn't settle the answer, `not` reads just its operand, and each gives the usual answer. Working out constants early changes no result and no read.
 
 Proved of an edit, for any formulas that the parser produces and any records:
-- A submit saves a row for each record that its filter selects or has no result for, and for no other. Each row is that record's preview under the submitted formulas, and the saved counts of ready and failed rows are theirs. A refresh does the same for just the rows that were set aside.
+- A submit saves a row for each record that its filter selects or has no result for, and for no other. Each row is that record's preview under the submitted formulas, and the saved counts of ready and failed rows are theirs. A refresh does the same for just the rows that were set aside, and `refresh-failed` for just those that failed in an accepted edit. Both use the records as they are when the preview is made.
 - A ready row lists exactly the fields that its filter and each formula looked at. It watches those and the fields that it writes, and no others. A failed row names a formula that has no result, with exactly the fields and values that it had read.
 - Accepting sets a ready row aside exactly when its record is gone, or one of the watched fields has a different value. The conflict says which, and names exactly those fields.
 - Otherwise it writes the stored preview's values, and changes no other field and no other record. Those values are also what each formula gives for the record just before the edit, the filter still selects it, and any change that someone made in between is kept.
@@ -119,22 +122,23 @@ Those claims are on the functions that the routes call. `from_preview_to_accept`
 
 Proved for every route, and also checked on every change to the data:
 - Only a manager accepts an edit, deletes one, rejects someone else's or adds a table.
-- Accepting writes nothing but previewed values. Submitting, refreshing, rejecting or deleting an edit changes no record, and nor does asking for its undo.
+- Accepting writes nothing but previewed values. Submitting, refreshing, rejecting or deleting an edit changes no record, and nor does asking for its undo or previewing its failed rows.
 - A field only holds a value of its type, or a blank. The proof starts from an empty store.
 - No route changes a table's fields. Until an edit is deleted, no route changes its preview, or, once it's decided, its status or the rows that it set aside.
-- A fresh preview is only added to an edit that has none, apart from rejected ones. One that was rejected doesn't count against its edit, even once it's deleted.
+- An edit's set-aside rows only get a fresh preview if they have none, apart from rejected ones, and so do its failed rows. One that was rejected doesn't count against its edit, even once it's deleted.
 - An undo is only added to an accepted edit that isn't an undo and has no pending one. Its rows are among those that are written and not yet undone, and each ready one watches what was written and puts back what that replaced.
 - A row is only marked undone as an undo of its edit is accepted, and stays so until that edit is deleted.
 
-That an undo never writes a row that's already undone is checked on every accept, which would fail and write nothing.
+That an undo never writes a row that's already undone is checked on every accept, which would fail and write nothing. That a fresh preview of failed rows has no other record is checked again as it's saved.
 
 Apart from those about panics, the proofs are about calls that return. They trust the store, and the role that it gives for the caller. They also rest on five things that are checked as the server runs, and would fail the request: a record that's previewed fits its table, the table's fields are the same when a batch or a preview is saved, a new edit's id is unused, an edit that's refreshed was accepted, and a row that's undone saw each field that it wrote. They take it that a deleted edit's id isn't given out again.
 
 Only tested:
 - That the parser reads a text as this page describes and accepts every valid formula, what the other operators and functions compute, and which problem a failed row reports.
 - The limits, the date that `today()` is given, the other permissions, and that the JSON shows the stored values, with the right statuses and counts.
-- That an edit and all its fresh previews write each record at most once between them, and that rows can really be previewed and written after any rejections. The proofs above cover each step, but not a whole history (src/refreshes.tests).
-- That each row is undone at most once over a whole history, and that the others can still be undone (src/undos.tests). Also that an edit which fitted the limits can be undone in one go, which code a refused undo gets, and that edits saved by the last release open and can be undone.
+- That an edit and all its fresh previews write each record at most once between them, and that set-aside and failed rows can really be previewed and written after any rejections. The proofs above cover each step, but not a whole history (src/refreshes.tests).
+- Which code a refused `refresh-failed` gets, and that it works on edits that an earlier release saved.
+- That each row is undone at most once over a whole history, and that the others can still be undone (src/undos.tests). Also that an edit which fitted the limits can be undone in one go, which code a refused undo gets, and that edits saved by a release without undo open and can be undone.
 - That a retry gets its first reply, and that the time to check a formula is in proportion to its length.
 - That an edit is written whole or not at all through races, crashes and power losses, and that an accept which gets 413 writes nothing and stays pending.
 
