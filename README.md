@@ -73,7 +73,7 @@ The roles are guest, analyst, manager and admin, and each includes those before 
 | `DELETE /edits/:id` | manager | Forgets a decided edit. What it wrote stays, and no new undo of it can be made |
 | `GET /healthz` | anyone | |
 
-A list returns `items` and `next`, and takes `?from=NEXT&limit=100`. An error has an `error` code and a `message`. Send an `Idempotency-Key` header to make a write safe to retry: for a day, a retry gets the first reply, whatever has changed since.
+A list returns `items` and `next`, and takes `?from=NEXT&limit=100`. An error has an `error` code and a `message`. Send an `Idempotency-Key` header to make a write safe to retry: for a day, a retry gets the first reply, however the data has changed since. It gets 409 instead if that reply was over about 1 MB, or your role has been lowered.
 
 ## Formulas
 
@@ -108,7 +108,8 @@ Proved of formulas:
 - `and` and `or` read their right side only if the left doesn't settle the answer, `not` reads just its operand, and each gives the usual answer. Working out constants early changes no result and no read.
 
 Proved of an edit, for any formulas that the parser produces and any records:
-- A submit saves a row for each record that its filter selects or has no result for, and for no other. Each row is that record's preview under the submitted formulas, and the saved counts of ready and failed rows are theirs. A refresh does the same for just the rows that were set aside, and `refresh-failed` for just those that failed in an accepted edit. Both use the records as they are when the preview is made.
+- Submitting saves a row for each record that the filter selects or has no result for, and for no other. Each row is that record's preview under the submitted formulas, and the saved counts of ready and failed rows are right.
+- A refresh does the same for just the rows that were set aside, and `refresh-failed` for just those that failed in an accepted edit. Both work from the records, and not from the values that the earlier preview saw.
 - A ready row lists exactly the fields that its filter and each formula looked at. It watches those and the fields that it writes, and no others. A failed row names a formula that has no result, with exactly the fields and values that it had read.
 - Accepting sets a ready row aside exactly when its record is gone, or one of the watched fields has a different value. The conflict says which, and names exactly those fields.
 - Otherwise it writes the stored preview's values, and changes no other field and no other record. Those values are also what each formula gives for the record just before the edit, the filter still selects it, and any change that someone made in between is kept.
@@ -118,24 +119,29 @@ Proved of an undo:
 - Accepting it writes a ready row exactly when the record still holds all that the original wrote. Those fields get the values that they had just before the original was accepted, and no other field or record changes.
 - Accepting it marks exactly the rows that it writes as undone, if the original is still stored.
 
-Those claims are on the functions that the routes call. `from_preview_to_accept` in src/decisions.stet joins an edit's, and `undo_puts_back_what_was_replaced` in src/plan.stet follows one record from an edit to its undo. That each route passes them what the request said is only tested, and so is that a valid edit or undo isn't refused.
+Those proofs are about the functions that the routes call. It's only tested that each route calls the right one, with the current data and what the request said, and that a valid edit, fresh preview or undo isn't refused. To follow one record through the proofs, read `from_preview_to_accept` in src/decisions.stet, and then `undo_puts_back_what_was_replaced` in src/plan.stet.
 
 Proved for every route, and also checked on every change to the data:
 - Only a manager accepts an edit, deletes one, rejects someone else's or adds a table.
 - Accepting writes nothing but previewed values. Submitting, refreshing, rejecting or deleting an edit changes no record, and nor does asking for its undo or previewing its failed rows.
 - A field only holds a value of its type, or a blank. The proof starts from an empty store.
 - No route changes a table's fields. Until an edit is deleted, no route changes its preview, or, once it's decided, its status or the rows that it set aside.
-- An edit's set-aside rows only get a fresh preview if they have none, apart from rejected ones, and so do its failed rows. One that was rejected doesn't count against its edit, even once it's deleted.
-- An undo is only added to an accepted edit that isn't an undo and has no pending one. Its rows are among those that are written and not yet undone, and each ready one watches what was written and puts back what that replaced.
+- An edit has at most one fresh preview of its set-aside rows, and one of its failed rows. Rejected ones don't count, even once they're deleted.
+- Only an accepted edit can be undone, and never an undo. An undo has only rows that are written and not yet undone. Each of its ready rows watches what was written, and puts back what that replaced.
+- An edit gets no new undo while its `pending_undo` names one. Finding that pending undo is only tested, and so is the rule that there are never two.
 - A row is only marked undone as an undo of its edit is accepted, and stays so until that edit is deleted.
 
-That an undo never writes a row that's already undone is checked on every accept, which would fail and write nothing. That a fresh preview of failed rows has no other record is checked again as it's saved.
+Apart from those about panics, the proofs are about calls that return. They trust the store to give the caller's true role, and never to reuse a deleted edit's id.
 
-Apart from those about panics, the proofs are about calls that return. They trust the store, and the role that it gives for the caller. They also rest on five things that are checked as the server runs, and would fail the request: a record that's previewed fits its table, the table's fields are the same when a batch or a preview is saved, a new edit's id is unused, an edit that's refreshed was accepted, and a row that's undone saw each field that it wrote. They take it that a deleted edit's id isn't given out again.
+Checked as the server runs, so that a request which broke one would fail and save nothing:
+- An undo never writes a row that's already undone, and has the earlier value of each field that it puts back.
+- Only an accepted edit gets a fresh preview, and one of failed rows is saved with no other record.
+- A record that's previewed fits its table, and the table's fields are the same when a batch or a preview is saved.
+- A new edit's id is unused, and it assigns no field twice.
 
 Only tested:
 - That the parser reads a text as this page describes and accepts every valid formula, what the other operators and functions compute, and which problem a failed row reports.
-- The limits, the date that `today()` is given, the other permissions, and that the JSON shows the stored values, with the right statuses and counts.
+- The limits, the date that `today()` is given, the other permissions, who is recorded as submitting and deciding an edit, and that the JSON shows the stored values, with the right statuses and counts.
 - That an edit and all its fresh previews write each record at most once between them, and that set-aside and failed rows can really be previewed and written after any rejections. The proofs above cover each step, but not a whole history (src/refreshes.tests).
 - Which code a refused `refresh-failed` gets, and that it works on edits that an earlier release saved.
 - That each row is undone at most once over a whole history, and that the others can still be undone (src/undos.tests). Also that an edit which fitted the limits can be undone in one go, which code a refused undo gets, and that edits saved by a release without undo open and can be undone.
