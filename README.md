@@ -131,7 +131,7 @@ Proved for every route, and also checked on every change to the data:
 - An edit gets no new undo while its `pending_undo` names one. Finding that pending undo is only tested, and so is the rule that there are never two.
 - A row is only marked undone as an undo of its edit is accepted, and stays so until that edit is deleted.
 
-Apart from those about panics, the proofs are about calls that return. They trust the store to give the caller's true role, and never to reuse a deleted edit's id.
+Apart from those about panics, the proofs are about calls that return. They trust the store to keep what's saved, to give the caller's true role, and never to reuse a deleted edit's id.
 
 Checked as the server runs, so that a request which broke one would fail and save nothing:
 - An undo never writes a row that's already undone, and has the earlier value of each field that it puts back.
