@@ -25,8 +25,7 @@ data Person { client: TestClient, id: Text }
 fn add_person(admin: TestClient, name: Str, role: Role) -> Person {
   joined = anonymous().post("/join", "name={name}&password={name}+password", :form)
   id = joined.text_at("id")
-  expect admin.put("/members/{id}/role", json.object().put("role", role.name).finish()).status()
-    == 204
+  expect set_role(admin, id, role).status() == 204
   Person { client: as_user(name).with_login(joined), id }
 }
 
@@ -84,12 +83,102 @@ test "a member's role applies from their next request" with scenarios {
   })
 }
 
-test "an admin can't change another admin's role" with scenarios {
+fn set_role(client: TestClient, id: Str, role: Role) -> Reply {
+  client.put("/members/{id}/role", json.object().put("role", role.name).finish())
+}
+
+fn log_in(name: Str, password: Str) -> Reply {
+  anonymous().post("/login", json.object().put("name", name).put("password", password).finish())
+}
+
+fn is_forbidden(reply: Reply, code: Str) -> Bool {
+  reply.status() == 403 and reply.text_at("error") == code
+}
+
+// Runs a scenario with Root and Ann, who are the only admins.
+fn with_two_admins(scenario: fn(Person, Person)) {
   with_server(() => {
     root = log_in_admin()
-    other = add_person(root, "al", :admin)
-    expect root.put("/members/{other.id}/role", `{"role":"guest"}`).status() == 403
-    expect other.client.get("/members").status() == 200
+    id = root.get("/members").text_at("items.0.id")
+    scenario(Person { client: root, id }, add_person(root, "ann", :admin))
+  })
+}
+
+test "an admin takes away another admin's access, but never their own" with scenarios {
+  with_two_admins((root, ann) => {
+    bob = add_person(root.client, "bob", :manager).client
+    _ = add_tickets(bob)
+    id = push_back(bob)
+    expect set_role(bob, ann.id, :guest).status() == 403
+    expect set_role(root.client, ann.id, :guest).status() == 204
+    expect accept(ann.client, id).status() == 403
+
+    kill()
+    start([])
+    expect accept(ann.client, id).status() == 403
+    for role in Role.all {
+      expect is_forbidden(set_role(root.client, root.id, role), "outranked")
+    }
+  })
+}
+
+test "an admin who's added by a new ADMIN_NAME can take over" with scenarios {
+  with_two_admins((root, _) => {
+    start(["ADMIN_NAME=heir", "ADMIN_PASSWORD=heir password"])
+    heir = as_user("heir").with_login(log_in("heir", "heir password"))
+    expect set_role(heir, root.id, :guest).status() == 204
+
+    // Going back to the first name doesn't give the role back.
+    start(["ADMIN_NAME=root", "ADMIN_PASSWORD=a long password"])
+    expect root.client.get("/members").status() == 403
+  })
+}
+
+test "of two admins who demote each other at the same moment, one is left" with scenarios {
+  with_two_admins((root, ann) => {
+    admins = [root, ann]
+    statuses = simulate(only: [], () => {
+      tasks.map_index(2, at => set_role(admins[at].client, admins[1 - at].id, :guest).status())
+    })
+
+    expect statuses.sorted() == [204, 403]
+    for at, admin in admins {
+      expect admin.client.get("/members").status() == if statuses[at] == 204 { 200 } else { 403 }
+    }
+  })
+}
+
+fn change_password(client: TestClient, old_password: Str, new_password: Str) -> Reply {
+  body = json.object().put("old_password", old_password).put("new_password", new_password)
+  client.post("/password", body.finish())
+}
+
+test "a new password ends the old one and every earlier token" with scenarios {
+  with_server(() => {
+    earlier = [log_in_admin(), log_in_admin()]
+    root = earlier[0]
+    expect is_forbidden(change_password(root, "a wrong password", "a new password"), "bad_password")
+    expect change_password(root, "a long password", "short").status() == 400
+    expect root.post("/password", `{"new_password":"a new password"}`).status() == 400
+    for client in earlier { expect client.get("/members").status() == 200 }
+
+    changed = change_password(root, "a long password", "a new password")
+    expect changed.status() == 200
+    expect as_user("root").with_login(changed).get("/members").status() == 200
+    for client in earlier { expect client.get("/members").status() == 401 }
+
+    kill()
+    start([])
+    expect log_in("root", "a long password").status() == 401
+    expect log_in("root", "a new password").status() == 200
+  })
+}
+
+test "a guest can change their password, and a stranger can't" with scenarios {
+  with_server(() => {
+    guest = add_person(log_in_admin(), "gus", :guest).client
+    expect change_password(anonymous(), "gus password", "a new password").status() == 401
+    expect change_password(guest, "gus password", "a new password").status() == 200
   })
 }
 
