@@ -182,6 +182,36 @@ test "a guest can change their password, and a stranger can't" with scenarios {
   })
 }
 
+test "nobody keeps their access by racing a change of password" with scenarios {
+  with_server(() => {
+    clients = [log_in_admin(), log_in_admin()]
+    replies = simulate(only: [], () => tasks.map_index(3, at => match at {
+      2 => log_in("root", "a long password")
+      else => change_password(clients[at], "a long password", "new password {at}")
+    }))
+
+    expect replies[..2].count(reply => reply.status() == 200) == 1
+    for at, reply in replies {
+      if reply.status() != 200 { continue }
+      status = as_user("root").with_login(reply).get("/members").status()
+      expect status == if at == 2 { 401 } else { 200 }
+    }
+  })
+}
+
+test "whatever fails, a password and its tokens end together" with scenarios {
+  with_server(() => {
+    root = log_in_admin()
+    reply = simulate(() => change_password(root, "a long password", "a new password"))
+
+    is_changed = log_in("root", "a new password").status() == 200
+    expect is_changed or reply.end is not :status(200)
+    for earlier in [root.get("/members"), log_in("root", "a long password")] {
+      expect earlier.status() == if is_changed { 401 } else { 200 }
+    }
+  })
+}
+
 // A plain model of who has access. `account` is a position in `accounts`.
 data Account { id: Text, name: Text, role: Role, password: Text }
 data Token { client: TestClient, account: Size, is_live: Bool = true }
@@ -1743,7 +1773,9 @@ fn set_up_team(name: Str) -> Customer {
   root = log_in_admin()
   manager = add_person(root, "{name}-manager", :manager).client
   analyst = add_person(root, "{name}-analyst", :analyst).client
-  guest = add_person(root, "{name}-guest", :guest).client
+  joined = add_person(root, "{name}-guest", :guest).client
+  password = "{name}-guest password"
+  guest = joined.with_login(change_password(joined, password, password))
   ids = add_tickets(manager, name)
   edits = List.filled_by(3, _ => push_back(analyst, name))
   changes = `{"values":{"priority":2,"title":"Scanner"}}`
@@ -1759,7 +1791,7 @@ fn set_up_team(name: Str) -> Customer {
   Customer {
     people: [root, manager, analyst],
     refused: [
-      (guest, "/* except /join /login /logout /healthz"),
+      (guest, "/* except /join /login /logout /password /healthz"),
       (analyst, "POST /tables"),
       (analyst, "POST /edits/:id/accept"),
       (analyst, "DELETE /edits/:id"),
