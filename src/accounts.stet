@@ -58,10 +58,17 @@ fn list(_: Admin, wanted: Wanted) -> Response {
 
 data NewRole is Json { role: Role }
 
+// `members.as_staff` wouldn't cover another admin. The caller keeps their own role, and the store
+// refuses their write if it has been lowered meanwhile, so there's always an admin left.
 fn set_role(admin: Admin, request: Request, id: Str, new: NewRole) -> Response {
   database.write(request, admin, (_, tx) => {
+    access.check_admin(tx)
     _ = error.found(tx.members.get(id))
-    members.set_role(edit tx, id, new.role.rank, members.as_staff(admin), database)
+    if id == tx.user_id {
+      fail error.forbidden("you can't change your own role", code: "outranked")
+    }
+
+    members.set_role(edit tx, id, new.role.rank, members.allowed_by_app(), database)
     http.empty(204)
   })
 }

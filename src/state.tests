@@ -1,5 +1,6 @@
 // These tests break each rule in `State.rules` on purpose. The routes never do, so nothing else
 // would notice if a rule were weakened or removed.
+import server/members
 import ./mass_edit { Recipe, Stamp, Status, Undo }
 import ./plan { Failure, Plan, Write }
 import ./schema { Cell, Field }
@@ -36,6 +37,19 @@ fn refusal(role: Role, before: State, change: fn(edit State)) -> Text {
   change(edit after)
   saved_state.run_rules(before, after, edit tx)
   tx.broken_rule?.text() else ""
+}
+
+test "only an admin changes a role, and never their own" {
+  rule = "only an admin changes a role, and never their own"
+  var joining = saved_state.fake_tx("", Moment.epoch())
+  id = members.add_account(edit joining, "ann", members.no_password(), database).id
+  (caller, role, broken): (Text, Role, Text) =
+    each(("other", :admin, ""), ("other", :manager, rule), (id, :admin, rule))
+  var tx = saved_state.fake_tx(caller, Moment.epoch(), role.rank)
+  tx.members = joining.members
+  members.set_role(edit tx, id, Role.analyst.rank, members.allowed_by_app(), database)
+  saved_state.run_rules(State {}, State {}, edit tx)
+  expect (tx.broken_rule?.text() else "") == broken
 }
 
 test "only a manager adds a table, and it then stays as it is" {
