@@ -65,9 +65,11 @@ test "an edit's undo fits the limits that it did, whether its records grew or sh
   expect rows.size == 4 and rows.all((_, preview) => preview is :ready(_))
 }
 
-test "an undo that other changes have made too large is refused, and never cut short" {
+test "an undo that other changes would make too large leaves out their values, and no row" {
   var state = notes()
   limits = edit_notes(edit state, "blank")
   state.records.put(("notes", "3"), Record { values: [:text("b".repeat(10_000))] })
-  expect of_written(state, "e", limits) fails error.Error { status: 422, .. }
+  rows = of_written(state, "e", limits)
+  expect rows.count((_, preview) => preview is :ready(_)) == 3
+  expect rows["3"] == :blocked(:changed_since([]))
 }

@@ -8,7 +8,7 @@ import web
 data Login is Json { name: Text, password: Text }
 data Session is Json { token: Text }
 data Added is Json { ids: List<Text> }
-data Counts is Json { ready: Int, written: Int, set_aside: Int, undone: Int }
+data Counts is Json { ready: Int, failed: Int, written: Int, set_aside: Int, undone: Int }
 data Edit is Json { id: Text, status: Text, rows: Counts, refreshed_as: Text? }
 data Ticket is Json { priority: Int, due: Text }
 data Record is Json { values: Ticket }
@@ -171,7 +171,8 @@ fn submit_longest_formulas(api: web.Client) {
 
 data Note is Json { body: Text? }
 data NoteRecord is Json { values: Note }
-data NotePage is Json { items: List<NoteRecord>, next: Text? }
+data Listing<T> { items: List<T>, next: Text? }
+Listing<T: Json> is Json
 
 // Has an edit fill 20,000 blank notes with as much text as its limit allows, and undoes that.
 fn undo_largest_growth(api: web.Client) {
@@ -192,7 +193,7 @@ fn undo_largest_growth(api: web.Client) {
       panic("the edit wasn't undone")
     }
 
-    if count_blank_notes(api) != largest_edit { panic("a note isn't blank") }
+    if count_notes(api, "notes", none) != largest_edit { panic("a note isn't blank") }
   }
 }
 
@@ -217,18 +218,75 @@ fn accepted_edit(api: web.Client, body: Str) -> Edit {
 
 fn filling_notes(size: Size) -> Text { setting_notes("'{"a".repeat(size)}'") }
 
-fn setting_notes(formula: Str) -> Text {
+fn setting_notes(formula: Str, table_name: Str = "notes") -> Text {
   set = json.object().put("body", formula)
-  json.object().put("table", "notes").put("filter", "true").object("set", set).finish()
+  json.object().put("table", table_name).put("filter", "true").object("set", set).finish()
 }
 
-fn count_blank_notes(api: web.Client) -> Int {
-  var count = 0, from = ""
+fn count_notes(api: web.Client, table_name: Str, body: Text?) -> Int {
+  all_items<NoteRecord>(api, from => "/tables/{table_name}/records?limit=1000&from={from}")
+    .count(record => record.values.body == body)
+}
+
+fn all_items<T: Json + Owned>(api: web.Client, page_at: fn(Str) -> Url) -> List<T> {
+  var all = List<T>(), from = ""
   loop {
-    page = api.get_json<NotePage>("/tables/notes/records?limit=1000&from={from}")
-    count += page.items.count(record => record.values.body is none)
-    from = page.next else return count
+    Listing { items, next } = api.get_json<Listing<T>>(page_at(from))
+    all.append(items)
+    from = next else return all
   }
+}
+
+data Write is Json { value: Text }
+data Problem is Json { code: Text }
+data Row is Json { seen: Map<Text, Text>, set: Map<Text, Write>? = none, problem: Problem? = none }
+
+const long_text = "c".repeat(10_000)
+
+// Has an edit change 20,000 memos from a to b, and undoes it once some have become long texts.
+fn undo_around_long_texts(api: web.Client) {
+  memos = `{"name":"memos","fields":{"body":"text"}}`
+  if status_of(api, "POST", "/tables", memos) != 201 { panic("the table wasn't made") }
+  batch = json.object().put("records", List.filled(largest_batch, Note { body: "a" })).finish()
+  ids = [0, 1].flat_map(_ => api.post_json<Added>("/tables/memos/records", batch).ids)
+  id = accepted_edit(api, setting_notes("'b'", "memos")).id
+
+  // There's room to show 2,000 of them.
+  for record_id in ids[..2_000] { change_memo(api, record_id, long_text) }
+  unwanted = undo_memos(api, id, ready: 18_000, failed: 2_000, seen: [("body", long_text)])
+  _ = api.post_json<Edit>("/edits/{unwanted}/reject", "\{}")
+
+  for record_id in ids[2_000..2_800] { change_memo(api, record_id, long_text) }
+  undo = undo_memos(api, id, ready: 17_200, failed: 2_800, seen: [])
+  _ = api.post_json<Edit>("/edits/{undo}/accept", "\{}")
+  if count_notes(api, "memos", "a") != 17_200 { panic("a memo wasn't put back") }
+  if count_notes(api, "memos", long_text) != 2_800 { panic("a long text was overwritten") }
+  Counts { undone, written, .. } = api.get_json<Edit>("/edits/{id}").rows
+  if (undone, written) != (17_200, 2_800) { panic("the original's counts are wrong") }
+
+  change_memo(api, ids[0], "b")
+  _ = undo_memos(api, id, ready: 1, failed: 2_799, seen: [("body", long_text)])
+}
+
+fn change_memo(api: web.Client, id: Str, body: Str) {
+  change = json.encode(NoteRecord { values: Note { body } })
+  if status_of(api, "PATCH", "/tables/memos/records/{id}", change) != 200 {
+    panic("a record wasn't changed")
+  }
+}
+
+// Asks for an undo, checks all its rows and returns its id. `seen` is what each failed row shows.
+fn undo_memos(api: web.Client, id: Str, ready: Int, failed: Int, seen: [(Text, Text)]) -> Text {
+  undo = api.post_json<Edit>("/edits/{id}/undo", "\{}")
+  if (undo.rows.ready, undo.rows.failed) != (ready, failed) { panic("the undo's counts are wrong") }
+
+  rows = all_items<Row>(api, from => "/edits/{undo.id}/rows?limit=1000&from={from}")
+  set = Map<Text, Write>.of_pairs([("body", Write { value: "a" })])
+  ready_row = Row { seen: Map.of_pairs([("body", "b")]), set }
+  failed_row = Row { seen: Map.of_pairs(seen), problem: Problem { code: "changed_since" } }
+  if rows.count(row => row == ready_row) != ready { panic("a ready row is wrong") }
+  if rows.count(row => row == failed_row) != failed { panic("a failed row is wrong") }
+  undo.id
 }
 
 fn main() {
@@ -280,6 +338,7 @@ fn main() {
   submit_longest_formulas(api)
   undo_largest_growth(api)
   refresh_largest_failure(api)
+  undo_around_long_texts(api)
 
   // A value of 8 MB is a bad request, and doesn't run the server's request out of memory.
   huge = `{"values":{"priority":[` + "0,".repeat(4_000_000) + "0]}}"
