@@ -40,6 +40,7 @@ pub fn submit(edit state: State, id: Str, selected: Selection, by: Stamp) {
 // it's made in the change that saves it. It runs no formula, so it's quick, and no other undo can
 // take its rows in between.
 pub fn submit_undo(edit state: State, id: Str, original_id: Str, by: Stamp) {
+  claim succeeds == may_undo(old state, original_id)
   claim if succeeds {
     state.edits.row(id) is some(saved)
       and saved.status is :pending
@@ -66,6 +67,13 @@ pub fn submit_undo(edit state: State, id: Str, original_id: Str, by: Stamp) {
 
   state.edits.put(original_id, MassEdit { ..state.mass_edit(original_id), latest_undo: id })
   add_pending(edit state, id, :undo(Undo { table_name, original_id }), rows, by)
+}
+
+// This doesn't look at the records, so nothing that happens to them can stop an undo.
+spec fn may_undo(state: State, id: Text) -> Bool {
+  state.edits.row(id) is some(MassEdit { source: :formulas(_), status: :accepted(_), .. })
+    and state.pending_undo_of(id) is none
+    and any record_id: Text { state.has_written(id, record_id) }
 }
 
 fn add_pending(

@@ -73,6 +73,12 @@ pub fn State.written_plan(self, id: Str, record_id: Str) -> Plan? {
   if @previews.get(key) is some(:ready(plan)) { plan } else { none }
 }
 
+// Whether an accepted edit's row for this record is `written`.
+pub spec fn State.has_written(self, id: Text, record_id: Text) -> Bool {
+  key = (id, record_id)
+  @previews.row(key) is some(:ready(_)) and @conflicts.row(key) is none and @undone.row(key) is none
+}
+
 pub State is saved_state.Stored {
   keeps_members = true
 
