@@ -48,8 +48,16 @@ pub fn submit_undo(edit state: State, id: Str, original_id: Str, by: Stamp) {
   }
 
   claim if succeeds {
-    every record_id: Text {
-      selection.is_undo_row(old state, original_id, record_id, state.previews.row((id, record_id)))
+    any lists_changes: Bool {
+      every record_id: Text {
+        selection.is_undo_row(
+          old state,
+          original_id,
+          record_id,
+          state.previews.row((id, record_id)),
+          lists_changes,
+        )
+      }
     }
   }
 

@@ -38,7 +38,8 @@ pub data Plan { filter_reads: List<Column>, writes: List<Write>, seen: List<Cell
 // formula had read.
 pub data Failure { column: Column?, problem: Problem, seen: List<Cell> }
 
-// Why a row can't be undone. The cells are the written fields that differ, as they are now.
+// Why a row can't be undone. The cells are the written fields that differ, as they are now. An undo
+// that has no room for them all lists none.
 pub type Obstacle = record_deleted | changed_since(List<Cell>)
 
 // Only an undo has `blocked` rows, which clients see as failed.
@@ -146,12 +147,12 @@ pub fn Plan.settle(self, current: Record?) -> Outcome {
 }
 
 // Previews the undo of a plan that was written, for the record as it is now.
-pub fn Plan.preview_undo(self, current: Record?) -> Preview {
-  claim @is_undone_by(result, current)
+pub fn Plan.preview_undo(self, record: Record, lists_changes: Bool = true) -> Preview {
+  claim @is_undone_by(result, record, lists_changes)
 
-  record = current else return :blocked(:record_deleted)
   changed = @writes.filter(write => record.values[write.column] != write.value)
   if not changed.is_empty() {
+    if not lists_changes { return :blocked(:changed_since([])) }
     return :blocked(:changed_since(record.cells(changed.map(write => write.column))))
   }
 
@@ -169,10 +170,12 @@ fn Plan.replaced(self, column: Column) -> Value {
 }
 
 // Whether this is the right row for the plan's undo, given the record as it is now.
-pub spec fn Plan.is_undone_by(self, row: Preview, current: Record?) -> Bool {
+pub spec fn Plan.is_undone_by(self, row: Preview, current: Record?, lists_changes: Bool) -> Bool {
   record = current else return row is :blocked(:record_deleted)
   if every write in @writes { record.values.get(write.column) == write.value } {
     row is :ready(undo) and undo.reverses(self)
+  } else if not lists_changes {
+    row is :blocked(:changed_since(cells)) and cells.is_empty()
   } else {
     row is :blocked(:changed_since(cells))
       and (every cell in cells { record.values.get(cell.column) == cell.value })

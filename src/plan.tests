@@ -95,9 +95,8 @@ test "an undo puts back a blank" {
   expect undo_of(plan, after).settle(after) == :written(before)
 }
 
-test "a row can't be undone if its record has gone, or one written field differs" {
+test "a row can't be undone if one written field differs" {
   plan = plan_for(program("a = 1", [(c, "b * 10"), (d, "c")]), row([1, 2, 3, 4]))
-  expect plan.preview_undo(none) == :blocked(:record_deleted)
   expect plan.preview_undo(row([8, 8, 20, 4]))
     == :blocked(:changed_since([Cell { column: d, value: :number(4) }]))
 }

@@ -180,15 +180,21 @@ fn of_rows(
 
 // Previews the undo of each of an edit's written rows, by the record's id.
 //
-// An undo can't be split, so only its own rows count toward the limit, and not their records. A
-// ready row is no larger than the original's, and accepting it shrinks back what that made grow.
+// An undo can't be split, so it's never refused for its size. A ready row is no larger than the
+// original's, and accepting it shrinks back what that made grow. Only the changed values in its
+// blocked rows can take it past the limit, and then it lists none of them.
 pub fn of_written(state: State, id: Str, limits: Limits = Limits {}) -> Map<Text, Preview> {
+  claim succeeds == (state.edits.row(id) is not none)
   claim if succeeds {
-    every record_id: Text { is_undo_row(state, id, record_id, result.get(record_id)) }
+    any lists_changes: Bool {
+      every record_id: Text {
+        is_undo_row(state, id, record_id, result.get(record_id), lists_changes)
+      }
+    }
   }
 
   original = state.mass_edit(id)
-  var rows = Map<Text, Preview>(), bytes = 0
+  var rows = Map<Text, Preview>(), bytes = 0, has_room = true
   if original.status is not :accepted(_) { return rows }
 
   table_name = original.table_name()
@@ -196,34 +202,51 @@ pub fn of_written(state: State, id: Str, limits: Limits = Limits {}) -> Map<Text
   for done, (_, record_id) in keys {
     invariant every each: Text {
       if keys[..done].has((id, each)) {
-        is_undo_row(state, id, each, rows.get(each))
+        is_undo_row(state, id, each, rows.get(each), has_room)
       } else {
         not rows.has(each)
       }
     }
 
     plan = state.written_plan(id, record_id) else continue
-    preview = plan.preview_undo(state.records.get((table_name, record_id)))
-    bytes += preview_bytes(preview)
-    if bytes > limits.bytes { fail too_large(rows) }
 
+    // The records may have grown to gigabytes in all, so they aren't copied.
+    preview = state.records.read(
+      (table_name, record_id),
+      record => plan.preview_undo(record, has_room),
+    ) else :blocked(:record_deleted)
+    bytes += preview_bytes(preview)
     rows[record_id] = preview
+    if has_room and bytes > limits.bytes {
+      has_room = false
+      drop_changed_values(edit rows)
+    }
   }
 
   rows
 }
 
+fn drop_changed_values(edit rows: Map<Text, Preview>) {
+  for _, edit preview in rows {
+    if preview is :blocked(:changed_since(_)) { preview = :blocked(:changed_since([])) }
+  }
+}
+
 // Whether this is what the edit's undo should have for the record, which is none unless the edit's
 // own row is `written`.
-pub spec fn is_undo_row(state: State, id: Text, record_id: Text, row: Preview?) -> Bool {
-  key = (id, record_id)
+pub spec fn is_undo_row(
+  state: State,
+  id: Text,
+  record_id: Text,
+  row: Preview?,
+  lists_changes: Bool,
+) -> Bool {
   if state.edits.row(id) is some(original)
       and original.status is :accepted(_)
-      and state.previews.row(key) is some(:ready(plan))
-      and state.conflicts.row(key) is none
-      and state.undone.row(key) is none {
-    row is some(preview)
-      and plan.is_undone_by(preview, state.records.row((original.table_name(), record_id)))
+      and state.has_written(id, record_id)
+      and state.previews.row((id, record_id)) is some(:ready(plan)) {
+    current = state.records.row((original.table_name(), record_id))
+    row is some(preview) and plan.is_undone_by(preview, current, lists_changes)
   } else {
     row is none
   }

@@ -73,3 +73,39 @@ test "an undo that other changes would make too large leaves out their values, a
   expect rows.count((_, preview) => preview is :ready(_)) == 3
   expect rows["3"] == :blocked(:changed_since([]))
 }
+
+type Length = Size where it <= 10_000
+type Fate = kept | deleted | changed(Length)
+
+test "whatever becomes of the records, an undo lists their changes exactly if it has room" (
+  fates: [Fate; 4],
+) {
+  var state = notes()
+  limits = edit_notes(edit state, "upper(body)")
+  var full = of_written(state, "e"), bare = of_written(state, "e")
+  for index, fate in fates {
+    id = "{index}"
+    match fate {
+      :kept => expect full[id] is :ready(_)
+      :deleted => {
+        state.records.remove(("notes", id))
+        full[id] = :blocked(:record_deleted)
+        bare[id] = :blocked(:record_deleted)
+      }
+      :changed(length) => {
+        text = Value.text("b".repeat(length))
+        state.records.put(("notes", id), Record { values: [text] })
+        full[id] = :blocked(:changed_since([Cell { column: 0, value: text }]))
+        bare[id] = :blocked(:changed_since([]))
+      }
+    }
+  }
+
+  needed = full.values().sum(preview => preview_bytes(preview))
+  expect of_written(state, "e", Limits { bytes: needed }) == full
+  for bytes in [needed - 1, needed / 2, 0] {
+    expect of_written(state, "e", Limits { bytes }) == bare
+  }
+
+  expect bare.values().sum(preview => preview_bytes(preview)) <= limits.bytes
+}
