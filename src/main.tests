@@ -1234,6 +1234,13 @@ fn refresh_failed(client: TestClient, id: Str) -> Reply {
   client.post("/edits/{id}/refresh-failed", "")
 }
 
+// The field has to be there even if it's null, and to be the same in the list of edits.
+fn failed_refreshed_as(client: TestClient, id: Str) -> Text? {
+  shown = client.get("/edits/{id}")
+  expect client.get("/edits").body.contains(shown.body)
+  json.decode<Text?>(shown.json_at("failed_refreshed_as"))
+}
+
 // The month and day that each ticket is due.
 fn due_days(client: TestClient) -> List<Text> {
   due_dates(client).map(date => Text(date.trim_prefix("2027-")))
@@ -1418,6 +1425,26 @@ test "failed rows get another fresh preview only once the last is rejected" with
     for id in [fresh, of_set_aside] { expect mia.delete("/edits/{id}").status() == 204 }
     expect is_already_refreshed(refresh_failed(ann, first))
     expect due_days(ann) == ["03-11", "03-10", "03-13", "03-10", "03-10"]
+  })
+}
+
+test "an edit names its failed rows' fresh preview, unless that was rejected" with scenarios {
+  with_failed_rows(Failing { ann, mia, first, .. } => {
+    expect failed_refreshed_as(ann, first) is none
+    unwanted = refresh_failed(ann, first).text_at("id")
+    of_set_aside = refresh(ann, first).text_at("id")
+    expect failed_refreshed_as(ann, first) == unwanted and refreshed_as(ann, first) == of_set_aside
+
+    _ = reject(ann, unwanted)
+    expect failed_refreshed_as(ann, first) is none
+    expect mia.delete("/edits/{unwanted}").status() == 204
+    expect failed_refreshed_as(ann, first) is none
+
+    fresh = refresh_failed(ann, first).text_at("id")
+    _ = accept(mia, fresh)
+    expect mia.delete("/edits/{fresh}").status() == 204
+    expect failed_refreshed_as(ann, first) == fresh
+    expect failed_refreshed_as(ann, undo(ann, first).text_at("id")) is none
   })
 }
 
