@@ -1725,6 +1725,7 @@ data ShownEdit is Json {
   rows: Map<Text, Int>,
   refresh_of: Text?,
   refreshed_as: Text?,
+  failed_refreshed_as: Text?,
   undo_of: Text?,
   pending_undo: Text?,
 }
@@ -1741,11 +1742,41 @@ fn History.compare_records_and_counts(self) {
       == rows.map((id, row) => ShownRecord { id, values: shown_values(row, row.keys()) })
   }
 
-  expect @items<ShownEdit>("/edits").reversed() == @edits.map(((_, each)) => {
+  shown = @items<ShownEdit>("/edits")
+  expect_links_to_fresh_previews(shown)
+  expect shown.reversed() == @edits.map(((_, each)) => {
     rows = Map.of(row_statuses, status => (status, Int(each.ids_with(status).size)))
-    ModelEdit { id, status, refresh_of, refreshed_as, undo_of, pending_undo, .. } = each
-    ShownEdit { id, status, rows, refresh_of, refreshed_as, undo_of, pending_undo }
+    ModelEdit {
+      id,
+      status,
+      refresh_of,
+      refreshed_as,
+      failed_refreshed_as,
+      undo_of,
+      pending_undo,
+      ..,
+    } = each
+
+    ShownEdit {
+      id,
+      status,
+      rows,
+      refresh_of,
+      refreshed_as,
+      failed_refreshed_as,
+      undo_of,
+      pending_undo,
+    }
   })
+}
+
+// Every fresh preview that may write or has written can be found from the edit that it came from.
+// This doesn't ask the model, which could lack the same link as the server.
+fn expect_links_to_fresh_previews(shown: [ShownEdit]) {
+  for fresh in shown.filter(each => each.status != "rejected") {
+    earlier = shown.first_where(each => fresh.refresh_of == each.id) else continue
+    expect earlier.refreshed_as == fresh.id or earlier.failed_refreshed_as == fresh.id
+  }
 }
 
 fn History.compare_rows(self) {
