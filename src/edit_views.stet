@@ -31,7 +31,8 @@ pub data EditView {
   submitted: StampView,
   decided: StampView?,
   refresh_of: Text?,
-  refreshed_as: Text??,  // Always there, so a none inside it is shown as null.
+  refreshed_as: Text??,         // Always there, so a none inside it is shown as null.
+  failed_refreshed_as: Text??,  // Always there too.
   undo_of: Text?,
   pending_undo: Text??,  // Always there too.
 }
@@ -68,6 +69,7 @@ pub fn of_edit(state: State, id: Str) -> EditView {
     decided,
     refresh_of: mass_edit.refresh_of,
     refreshed_as: some(state.fresh_preview_of(id, :set_aside)),
+    failed_refreshed_as: some(state.fresh_preview_of(id, :failed)),
     undo_of: mass_edit.undo_of(),
     pending_undo: some(state.pending_undo_of(id)),
   }

@@ -1292,7 +1292,8 @@ test "failed rows get a fresh preview as they are now, which a manager accepts" 
     expect ann.get("/edits").json_at("items.0") == made.body
     expect ann.get("/tables/tickets/records").body == records
     expect outline(ann, fresh, ids) == ["3 ready 2027-03-13", "4 ready 2027-03-24", "5 failed"]
-    expect ann.get("/edits/{first}").body == earlier
+    link = `"failed_refreshed_as":`
+    expect ann.get("/edits/{first}").body == earlier.replace("{link}null", link + json.quote(fresh))
 
     expect accept(ann, fresh).status() == 403
     expect accept(mia, fresh).status() == 200
