@@ -148,6 +148,27 @@ test "of two admins who demote each other at the same moment, one is left" with 
   })
 }
 
+fn join(name: Str) -> Reply {
+  anonymous()
+    .post("/join", json.object().put("name", name).put("password", "a fine password").finish())
+}
+
+fn is_bad_name(reply: Reply) -> Bool {
+  reply.status() == 400 and reply.text_at("error") == "bad_name"
+}
+
+test "nobody joins under a lookalike from outside ASCII" with scenarios {
+  with_server(() => {
+    for name in ["r\u{43E}ot", "\u{FF52}oot", "José"] { expect is_bad_name(join(name)) }
+    expect is_bad_name(anonymous().post("/join", "name=r%D0%BEot&password=a+fine+password", :form))
+    expect log_in_admin().get("/members").int_at("items.size") == 1
+
+    for name in ["ann lee", "o'neil", "r00t", "kim"] { expect join(name).status() == 200 }
+    expect is_refused(join("Root"), "taken")
+    expect is_bad_name(join("\u{212A}im"))  // The Kelvin sign's lower case is an ASCII k.
+  })
+}
+
 fn change_password(client: TestClient, old_password: Str, new_password: Str) -> Reply {
   body = json.object().put("old_password", old_password).put("new_password", new_password)
   client.post("/password", body.finish())
