@@ -169,6 +169,29 @@ test "nobody joins under a lookalike from outside ASCII" with scenarios {
   })
 }
 
+// server/members itself refuses slashes, and a space at either end.
+fn expect_join_with(character: Char, name: Str) {
+  if character is ' '..='~' and character is not '/' | '\\' and name == name.trim() {
+    expect join(name).text_at("name") == name
+  } else {
+    expect is_bad_name(join(name))
+  }
+}
+
+test "a new name can have the printable ASCII characters, and not their neighbors" with scenarios {
+  with_server(() => {
+    for code in 0..=255 { expect_join_with(Char(u8(code)), "a{Char(u8(code))}{code}") }
+  })
+}
+
+test "no other character gets into a new name, wherever it's put" (character: Char) with scenarios {
+  with_server(() => {
+    for name in ["{character}al", "b{character}o", "cy{character}"] {
+      expect_join_with(character, name)
+    }
+  })
+}
+
 fn change_password(client: TestClient, old_password: Str, new_password: Str) -> Reply {
   body = json.object().put("old_password", old_password).put("new_password", new_password)
   client.post("/password", body.finish())
