@@ -25,6 +25,11 @@ pub fn add_routes(edit router: http.Router<Text>) {
 
 // server/members limits the rate of these two itself.
 fn join(_: Anyone<NoLimit>, request: Request) -> Response {
+  // Other scripts have letters that look just like these, so a stranger could pass for a member.
+  if not members.login_in(request, "name").name.bytes.all(byte => byte is ' '..='~') {
+    fail error.bad_request("a name can only have printable ASCII characters", code: "bad_name")
+  }
+
   members.sign_up_by_name(request, database)
 }
 

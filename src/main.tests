@@ -169,9 +169,9 @@ test "nobody joins under a lookalike from outside ASCII" with scenarios {
   })
 }
 
-// server/members itself refuses slashes, and a space at either end.
+// server/members itself refuses a slash, and a space at either end.
 fn expect_join_with(character: Char, name: Str) {
-  if character is ' '..='~' and character is not '/' | '\\' and name == name.trim() {
+  if character is ' '..='~' and character != '/' and name == name.trim() {
     expect join(name).text_at("name") == name
   } else {
     expect is_bad_name(join(name))
