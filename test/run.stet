@@ -1,15 +1,24 @@
 // Runs the largest requests through the built server, with real sockets and files. It starts in an
 // empty folder, with the program's path in PROGRAM, a free port in PORT, and its address in URL.
 import exec
+import io
 import json { Json }
 import settings
 import web
 
 data Login is Json { name: Text, password: Text }
-data Session is Json { token: Text }
+data Session is Json { id: Text, token: Text }
 data Added is Json { ids: List<Text> }
 data Counts is Json { ready: Int, failed: Int, written: Int, set_aside: Int, undone: Int }
-data Edit is Json { id: Text, status: Text, rows: Counts, refreshed_as: Text? }
+
+data Edit is Json {
+  id: Text,
+  status: Text,
+  rows: Counts,
+  refreshed_as: Text?,
+  failed_refreshed_as: Text?,
+}
+
 data Ticket is Json { priority: Int, due: Text }
 data Record is Json { values: Ticket }
 
@@ -18,13 +27,14 @@ const largest_batch = 10_000
 const largest_edit = 20_000
 
 // Starts the server, and waits until it says that it's ready.
-fn start() -> exec.Child {
+fn start(folder: Setting = "data") -> exec.Child {
   program = settings.program("PROGRAM") else panic("PROGRAM isn't set")
   options = exec.Start {
     output: :pipe,
     error: :inherit,
     overrides: exec.any_environment(),
     settings: [
+      exec.EnvVar { name: "DATA", value: folder },
       exec.EnvVar { name: "ADMIN_NAME", value: "root" },
       exec.EnvVar { name: "ADMIN_PASSWORD", value: "a long password" },
     ],
@@ -289,6 +299,32 @@ fn undo_memos(api: web.Client, id: Str, ready: Int, failed: Int, seen: [(Text, T
   undo.id
 }
 
+// The last release that took any name wrote this. José joined and was made an admin, and then an
+// accepted edit's failed row got a fresh preview. Only the built server can check his password.
+const journal_before_ascii_names: [u8] = embed "data/before_ascii_names.journal"
+
+fn start_on_earlier_data(url: Url) {
+  io.make_folders("earlier")
+  io.save("earlier/state.1", journal_before_ascii_names)
+  server = start("earlier")
+  var root = web.Client { site: web.site(url), timeout: 60s }, jose = copy root
+  root.auth =
+    web.bearer_from_secret(root.post_json<Session>("/login", json.encode(admin)).token, url)
+  [fresh, first] = root.get_json<Listing<Edit>>("/edits").items else panic("there are two edits")
+  if first.failed_refreshed_as != fresh.id { panic("the fresh preview isn't named") }
+
+  login = json.encode(Login { name: "José", password: "his first password" })
+  session = jose.post_json<Session>("/login", login)
+  jose.auth = web.bearer_from_secret(session.token, url)
+  change = `{"old_password":"his first password","new_password":"his second password"}`
+  if status_of(jose, "POST", "/password", change) != 200 { panic("the password wasn't changed") }
+  if status_of(root, "PUT", "/members/{session.id}/role", `{"role":"analyst"}`) != 204 {
+    panic("the role wasn't changed")
+  }
+
+  _ = exec.stop(server, :term, 10s)
+}
+
 fn main() {
   url = settings.url("URL") else panic("URL isn't set")
   var api = web.Client { site: web.site(url), timeout: 60s }, server = start()
@@ -367,4 +403,6 @@ fn main() {
 
   refresh_outgrown_pages(api, refreshed, fresh_of_pages, page_ids)
   if exec.stop(server, :term, 10s) is not :exited(0) { panic("the server didn't stop cleanly") }
+
+  start_on_earlier_data(url)
 }
