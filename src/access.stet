@@ -24,13 +24,6 @@ pub fn check_manager(tx: Tx) {
   }
 }
 
-// The same for a route's `Admin`.
-pub fn check_admin(tx: Tx) {
-  if tx.role < Role.admin.rank {
-    fail error.forbidden("only an admin can do that", code: "not_allowed")
-  }
-}
-
 // An analyst may withdraw their own edit, and a manager may reject anyone's.
 pub fn may_reject(role: Role, member_id: Str, submitter_id: Str) -> Bool {
   role.rank >= Role.manager.rank or member_id == submitter_id

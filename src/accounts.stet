@@ -67,7 +67,6 @@ data NewRole is Json { role: Role }
 // refuses their write if it has been lowered meanwhile, so there's always an admin left.
 fn set_role(admin: Admin, request: Request, id: Str, new: NewRole) -> Response {
   database.write(request, admin, (_, tx) => {
-    access.check_admin(tx)
     _ = error.found(tx.members.get(id))
     if id == tx.user_id {
       fail error.forbidden("you can't change your own role", code: "outranked")

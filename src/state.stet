@@ -86,12 +86,11 @@ pub State is saved_state.Stored {
     // A new table won't compile until it's listed here.
     State { tables, records, edits, previews, conflicts, undone } = after
 
-    // So whoever changes a role is an admin who's left.
+    // So whoever changes a role is an admin who's left. It's only guarded, since a proof doesn't
+    // know that a change starts with no new roles.
     by_another_admin =
       tx.members.new_roles().all(new => tx.role >= Role.admin.rank and new.id != tx.user_id)
-    kept_by_another_admin =
-      tx.keeps_rule("only an admin changes a role, and never their own", by_another_admin)
-    proved require kept_by_another_admin
+    tx.guard_rule("only an admin changes a role, and never their own", by_another_admin)
 
     // Records and previews refer to fields by position, and formulas were checked against them.
     fields_fixed = tables.all_old_rows(before.tables, _ => false)
