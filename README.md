@@ -44,20 +44,42 @@ A row of a preview looks like this. `seen` has the values that it relies on.
 
 A row is `ready` until its edit is decided, and then `written`, `set_aside` (with a `conflict` that names the changed fields) or `discarded`. A written row may later be `undone`. One whose filter or formula has no result, as on a division by zero, is `failed`. It has a `problem`, and that edit never writes it.
 
-An edit's `refreshed_as` names the fresh preview of its set-aside rows that's pending or was accepted. If that's null, any rows that it set aside are still to be dealt with, and it can be refreshed.
+An edit's `refreshed_as` names the fresh preview of its set-aside rows that's pending or was accepted. If that's null, any rows that it set aside are still to be dealt with, and it can be refreshed. Its `failed_refreshed_as` does the same for its failed rows. Both go on naming an accepted fresh preview once that's deleted.
 
 An accepted edit's failed rows get a fresh preview of their own from `refresh-failed`, before, after or alongside that one. It runs the same filter and formulas on those records as they are now, and leaves out any that are deleted or no longer match. Its `refresh_of` names the earlier edit, whose rows stay `failed`. Rows that fail again are previewed from the fresh preview, once it's accepted. Asking the earlier edit again gets 409 `already_refreshed`, unless the fresh preview was rejected. An undo gets 409 `is_undo`, and an edit that isn't accepted or has no failed row gets 409 `nothing_failed`.
 
-An undo is a pending edit with a row for each `written` row of the original, which its `undo_of` names. It has no `filter` or `set`, and runs no formula. A row is `ready` if every field that the original wrote still holds what was written, and it sets those fields to the values that were replaced. Otherwise it's `failed`, with the problem `record_deleted`, or `changed_since` and the fields that differ in `seen`. Accepting an undo works as for any edit, and each row that it writes becomes `undone` in the original. The original's `pending_undo` names the undo until that's decided, and is otherwise null. The rows that are still `written` can then be undone again.
+An undo is a pending edit with a row for each `written` row of the original, which its `undo_of` names. It has no `filter` or `set`, and runs no formula. A row is `ready` if every field that the original wrote still holds what was written, and it sets those fields to the values that were replaced. Otherwise it's `failed`, with the problem `record_deleted`, or `changed_since` and the fields that differ in `seen`, if there's room for them (see Limits). Accepting an undo works as for any edit, and each row that it writes becomes `undone` in the original. The original's `pending_undo` names the undo until that's decided, and is otherwise null. The rows that are still `written` can then be undone again.
 
-## Routes
+**Deleting an edit gives up its set-aside and failed rows,** and the chance to undo it. A fresh preview that's already pending can still be accepted, but if it's rejected, those rows get no other.
+
+### Taking back a whole job
+
+Undoing an edit leaves its fresh previews alone: what they wrote stays, and a pending one can still be accepted. To take everything back, start at the first edit:
+
+1. If it's pending, reject it. If it has written rows, ask for its undo, and have a manager accept that.
+2. Do the same for the edits that its `refreshed_as` and `failed_refreshed_as` name, and for those that they name in turn, until both are null.
+
+One that gets 404 was accepted and then deleted, so it can't be undone. Any fresh previews of its own are in `GET /edits`, with its id as their `refresh_of`.
+
+## Members
 
 The roles are guest, analyst, manager and admin, and each includes those before it. Anyone can join, as a guest who can see nothing.
+
+A new member's name can only have printable ASCII characters, and any other gets 400 `bad_name`. Those who joined under an earlier release keep their names. A lookalike such as `r00t` is still allowed, so before you give someone a role, ask them for the `id` that joining returned.
+
+An admin can give any other member any role, even another admin, and it applies from that member's next request. Changing your own role gets 403 `outranked`, so there's always an admin left.
+
+`POST /password` changes your own password, and returns a new `token`. Your old password and all your earlier tokens stop working, so if the reply is lost, log in with the new password. A wrong old password gets 403 `bad_password`, a new one that joining would refuse gets 400, and neither changes anything.
+
+`ADMIN_PASSWORD` only counts when that admin is first added, and starting with another doesn't change their password. If you're locked out, the way back in is to start with a new `ADMIN_NAME`, which no member has. That adds another admin, who can change the others' roles.
+
+## Routes
 
 | Route | Who | Body or query |
 |-|-|-|
 | `POST /join`, `POST /login` | anyone | `name`, `password` |
 | `POST /logout` | guest | |
+| `POST /password` | guest | `old_password`, `new_password` |
 | `GET /members`, `PUT /members/:id/role` | admin | `role` |
 | `POST /tables` | manager | `name`, and `fields`, each `text`, `number`, `date` or `boolean` |
 | `GET /tables` | analyst | |
@@ -95,7 +117,7 @@ A list returns `items` and `next`, and takes `?from=NEXT&limit=100`. An error ha
 
 A table has up to 100 fields, a text 10,000 bytes, and a formula 4,000 bytes and about 60 levels of parentheses. One request adds up to 10,000 records in 8 MiB. An edit has up to 20,000 rows and about 32 MiB of records and results, counting the failed rows in both, and a larger one gets 422. Previewing 20,000 rows of a table of 200,000 took about 0.1 s, and so did accepting them.
 
-An undo counts only its own rows toward the 32 MiB, and not their records, so the undo of an edit that fitted fits too, unless other changes have made the written fields grow. Asking to undo 20,000 short rows took about 0.15 s, and the largest edits up to 0.5 s. Other writes wait meanwhile, as they do for an accept.
+An undo counts only its own rows toward the 32 MiB, and not their records, and is never refused for its size. If the changed values in its failed rows would take it past that, it's saved with an empty `seen` in all of them, and each keeps its problem's code. Accepting any edit gets 413 if its records have grown so much that it would write over 64 MiB. Asking to undo 20,000 short rows took about 0.15 s, and the largest edits up to 0.5 s. Other writes wait meanwhile, as they do for an accept.
 
 All the data is in memory, and a preview stays there until its edit is deleted. One of 20,000 short rows takes about 10 MB. When memory is full, writes that add data get 507. Give the server 1 GB or more (`STET_MEMORY`). Even then, one that's completely full may have no room to reject an edit or delete a large one, and needs a higher limit.
 
@@ -115,11 +137,12 @@ Proved of an edit, for any formulas that the parser produces and any records:
 - Otherwise it writes the stored preview's values, and changes no other field and no other record. Those values are also what each formula gives for the record just before the edit, the filter still selects it, and any change that someone made in between is kept.
 
 Proved of an undo:
-- It's saved with a row for each of the original's written rows, and for no other. A row is ready exactly when its record holds all that the original wrote. Otherwise it says that the record is gone, or has exactly the written fields that differ, with their values.
+- Asking for one succeeds exactly when the edit was accepted, isn't an undo, has a written row and names no pending undo, whatever has become of its records. The server's own limits on memory and time are left out.
+- It's saved with a row for each of the original's written rows, and for no other. A row is ready exactly when its record holds all that the original wrote. Otherwise it says whether the record is gone or has changed. Either every changed row has exactly the written fields that differ, with their values, or none has any. That they're left out just when they don't fit is only tested.
 - Accepting it writes a ready row exactly when the record still holds all that the original wrote. Those fields get the values that they had just before the original was accepted, and no other field or record changes.
 - Accepting it marks exactly the rows that it writes as undone, if the original is still stored.
 
-Those proofs are about the functions that the routes call. It's only tested that each route calls the right one, with the current data and what the request said, and that a valid edit, fresh preview or undo isn't refused. To follow one record through the proofs, read `from_preview_to_accept` in src/decisions.stet, and then `undo_puts_back_what_was_replaced` in src/plan.stet.
+Those proofs are about the functions that the routes call. It's only tested that each route calls the right one, with the current data and what the request said, and that a valid edit or fresh preview isn't refused. To follow one record through the proofs, read `from_preview_to_accept` in src/decisions.stet, and then `undo_puts_back_what_was_replaced` in src/plan.stet.
 
 Proved for every route, and also checked on every change to the data:
 - Only a manager accepts an edit, deletes one, rejects someone else's or adds a table.
@@ -134,6 +157,7 @@ Proved for every route, and also checked on every change to the data:
 Apart from those about panics, the proofs are about calls that return. They trust the store to keep what's saved, to give the caller's true role, and never to reuse a deleted edit's id.
 
 Checked as the server runs, so that a request which broke one would fail and save nothing:
+- Only an admin changes a role, and never their own.
 - An undo never writes a row that's already undone, and has the earlier value of each field that it puts back.
 - Only an accepted edit gets a fresh preview, and one of failed rows is saved with no other record.
 - A record that's previewed fits its table, and the table's fields are the same when a batch or a preview is saved.
@@ -143,6 +167,8 @@ Only tested:
 - That the parser reads a text as this page describes and accepts every valid formula, what the other operators and functions compute, and which problem a failed row reports.
 - The limits, the date that `today()` is given, the other permissions, who is recorded as submitting and deciding an edit, and that the JSON shows the stored values, with the right statuses and counts.
 - That an edit and all its fresh previews write each record at most once between them, and that set-aside and failed rows can really be previewed and written after any rejections. The proofs above cover each step, but not a whole history (src/refreshes.tests).
+- That an edit shows each of its fresh previews that's pending or was accepted.
+- That one admin is left when two demote each other at once, that a lowered role or a new password takes access away, even through a crash, and which names can join.
 - Which code a refused `refresh-failed` gets, and that it works on edits that an earlier release saved.
 - That each row is undone at most once over a whole history, and that the others can still be undone (src/undos.tests). Also that an edit which fitted the limits can be undone in one go, which code a refused undo gets, and that edits saved by a release without undo open and can be undone.
 - That a retry gets its first reply, and that the time to check a formula is in proportion to its length.

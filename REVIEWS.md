@@ -41,3 +41,6 @@ I saw each of these. NOTES.md allows them, or they come from the server library,
 9. **Deleting an edit gives up its unfinished rows with no warning.** A sets a row aside, and its refresh G is pending. Deleting A gets 204. G is then rejected, and the row can't be previewed again: A gets 404, and G gets 409 `nothing_set_aside`. A's undo is gone too. Deleting is the only way to free an edit's memory, so managers will do it routinely.
 10. **An analyst can make a mass change with no manager.** One overwrote a field in 2,800 records in about 4 seconds, by a PATCH for each. There's no preview or undo for those, and no route shows who made them.
 11. **Rows that can't be undone can block the undo of all the others.** An edit sets a text to `'b'` in 20,000 records, and 2,800 of those texts are later changed to 10,000 bytes. Asking for the undo gets 422, so the 17,200 untouched records can't be put back until the others shrink or are deleted. Should an undo's failed rows count toward its size?
+
+## 2027-01-06, the owner's decisions
+Findings 5, 7, 8 and 11 have been dealt with, and README.md says what holds now. The others (1, 2, 3, 4, 6, 9 and 10) need no change to the program. The question that was open in NOTES.md is now one of its rules.
