@@ -37,6 +37,10 @@ fn with_team(scenario: fn(TestClient, TestClient)) {
   })
 }
 
+fn is_refused(reply: Reply, status: Int, code: Str) -> Bool {
+  reply.status() == status and reply.text_at("error") == code
+}
+
 const tickets =
   `{"name":"tickets","fields":{"title":"text","status":"text","priority":"number","due":"date"}}`
 
@@ -91,10 +95,6 @@ fn log_in(name: Str, password: Str) -> Reply {
   anonymous().post("/login", json.object().put("name", name).put("password", password).finish())
 }
 
-fn is_forbidden(reply: Reply, code: Str) -> Bool {
-  reply.status() == 403 and reply.text_at("error") == code
-}
-
 // Runs a scenario with Root and Ann, who are the only admins.
 fn with_two_admins(scenario: fn(Person, Person)) {
   with_server(() => {
@@ -117,7 +117,7 @@ test "an admin takes away another admin's access, but never their own" with scen
     start([])
     expect accept(ann.client, id).status() == 403
     for role in Role.all {
-      expect is_forbidden(set_role(root.client, root.id, role), "outranked")
+      expect is_refused(set_role(root.client, root.id, role), 403, "outranked")
     }
   })
 }
@@ -153,19 +153,24 @@ fn join(name: Str) -> Reply {
     .post("/join", json.object().put("name", name).put("password", "a fine password").finish())
 }
 
-fn is_bad_name(reply: Reply) -> Bool {
-  reply.status() == 400 and reply.text_at("error") == "bad_name"
-}
-
 test "nobody joins under a lookalike from outside ASCII" with scenarios {
   with_server(() => {
-    for name in ["r\u{43E}ot", "\u{FF52}oot", "José"] { expect is_bad_name(join(name)) }
-    expect is_bad_name(anonymous().post("/join", "name=r%D0%BEot&password=a+fine+password", :form))
+    for name in ["r\u{43E}ot", "\u{FF52}oot", "José"] {
+      expect is_refused(join(name), 400, "bad_name")
+    }
+
+    expect is_refused(
+      anonymous().post("/join", "name=r%D0%BEot&password=a+fine+password", :form),
+      400,
+      "bad_name",
+    )
     expect log_in_admin().get("/members").int_at("items.size") == 1
 
     for name in ["ann lee", "o'neil", "r00t", "kim"] { expect join(name).status() == 200 }
-    expect is_refused(join("Root"), "taken")
-    expect is_bad_name(join("\u{212A}im"))  // The Kelvin sign's lower case is an ASCII k.
+    expect is_refused(join("Root"), 409, "taken")
+
+    // The Kelvin sign's lower case is an ASCII k.
+    expect is_refused(join("\u{212A}im"), 400, "bad_name")
   })
 }
 
@@ -174,7 +179,7 @@ fn expect_join_with(character: Char, name: Str) {
   if character is ' '..='~' and character != '/' and name == name.trim() {
     expect join(name).text_at("name") == name
   } else {
-    expect is_bad_name(join(name))
+    expect is_refused(join(name), 400, "bad_name")
   }
 }
 
@@ -201,7 +206,11 @@ test "a new password ends the old one and every earlier token" with scenarios {
   with_server(() => {
     earlier = [log_in_admin(), log_in_admin()]
     root = earlier[0]
-    expect is_forbidden(change_password(root, "a wrong password", "a new password"), "bad_password")
+    expect is_refused(
+      change_password(root, "a wrong password", "a new password"),
+      403,
+      "bad_password",
+    )
     expect change_password(root, "a long password", "short").status() == 400
     expect root.post("/password", `{"new_password":"a new password"}`).status() == 400
     for client in earlier { expect client.get("/members").status() == 200 }
@@ -557,9 +566,12 @@ test "neither the selection nor today() moves after the preview" with scenarios 
 
 fn refresh(client: TestClient, id: Str) -> Reply { client.post("/edits/{id}/refresh", "") }
 
-// The field has to be there, even if it's null.
-fn refreshed_as(client: TestClient, id: Str) -> Text? {
-  json.decode<Text?>(client.get("/edits/{id}").json_at("refreshed_as"))
+// The id of the edit that this one names in that field. The field has to be there even if it's
+// null, and to be the same in the list of edits.
+fn linked(client: TestClient, id: Str, field: Str) -> Text? {
+  shown = client.get("/edits/{id}")
+  expect client.get("/edits").body.contains(shown.body)
+  json.decode<Text?>(shown.json_at(field))
 }
 
 test "set-aside rows get one fresh preview, which has to be accepted too" with scenarios {
@@ -569,7 +581,7 @@ test "set-aside rows get one fresh preview, which has to be accepted too" with s
     expect refresh(ann, id).text_at("error") == "nothing_set_aside"
     _ = change(mia, ids[1], `{"priority":5}`)
     _ = accept(mia, id)
-    expect refreshed_as(ann, id) is none
+    expect linked(ann, id, "refreshed_as") is none
 
     // Badge now matches the filter, but it was never part of the selection.
     _ = change(mia, ids[2], `{"status":"open"}`)
@@ -681,15 +693,11 @@ fn with_fresh_preview(scenario: fn(Refreshed)) {
   })
 }
 
-fn is_already_refreshed(reply: Reply) -> Bool {
-  reply.status() == 409 and reply.text_at("error") == "already_refreshed"
-}
-
 test "once a fresh preview is rejected, its rows can be previewed as they are now" with scenarios {
   with_fresh_preview(Refreshed { bo, mia, ids, first, fresh, .. } => {
-    expect is_already_refreshed(refresh(mia, first))
+    expect is_refused(refresh(mia, first), 409, "already_refreshed")
     expect reject(bo, fresh).text_at("refresh_of") == first
-    expect refreshed_as(bo, first) is none
+    expect linked(bo, first, "refreshed_as") is none
 
     _ = change(bo, ids[1], `{"priority":7}`)
     again = refresh(mia, first)
@@ -714,10 +722,10 @@ test "an edit is refreshed after each rejection, even one that's deleted" with s
 test "an accepted fresh preview is the last, even once it's deleted" with scenarios {
   with_fresh_preview(Refreshed { bo, mia, first, fresh, .. } => {
     _ = accept(mia, fresh)
-    expect is_already_refreshed(refresh(bo, first))
+    expect is_refused(refresh(bo, first), 409, "already_refreshed")
     expect mia.delete("/edits/{fresh}").status() == 204
-    expect is_already_refreshed(refresh(bo, first))
-    expect refreshed_as(bo, first) == fresh
+    expect is_refused(refresh(bo, first), 409, "already_refreshed")
+    expect linked(bo, first, "refreshed_as") == fresh
   })
 }
 
@@ -726,8 +734,8 @@ test "deleting a rejected fresh preview leaves the next one in place" with scena
     _ = reject(bo, fresh)
     next = refresh(bo, first).text_at("id")
     expect mia.delete("/edits/{fresh}").status() == 204
-    expect refreshed_as(bo, first) == next
-    expect is_already_refreshed(refresh(bo, first))
+    expect linked(bo, first, "refreshed_as") == next
+    expect is_refused(refresh(bo, first), 409, "already_refreshed")
   })
 }
 
@@ -736,7 +744,7 @@ test "rows that a fresh preview sets aside are refreshed from it alone" with sce
     _ = change(bo, ids[2], `{"priority":9}`)
     expect accept(mia, fresh).int_at("rows.set_aside") == 1
     expect reject(bo, refresh(bo, fresh).text_at("id")).status() == 200
-    expect is_already_refreshed(refresh(bo, first))
+    expect is_refused(refresh(bo, first), 409, "already_refreshed")
 
     last = refresh(bo, fresh)
     expect last.int_at("rows.ready") == 1
@@ -764,7 +772,7 @@ test "an edit that's already refreshed says so, even if it couldn't be previewed
     _ = accept(mia, id)
     fresh = refresh(ann, id).text_at("id")
     wait(day)
-    expect is_already_refreshed(refresh(ann, id))
+    expect is_refused(refresh(ann, id), 409, "already_refreshed")
 
     _ = reject(ann, fresh)
     expect refresh(ann, id).status() == 400
@@ -785,7 +793,7 @@ test "after a rejection, a retry saves nothing, and one of two new refreshes win
     })
 
     expect replies.count(reply => reply.status() == 201) == 1
-    expect replies.count(reply => is_already_refreshed(reply)) == 1
+    expect replies.count(reply => is_refused(reply, 409, "already_refreshed")) == 1
   })
 }
 
@@ -873,7 +881,7 @@ test "whatever fails, a fresh preview is saved whole or not at all, and only onc
     retrying = ann.with_header("idempotency-key", "k")
     reply = simulate(() => refresh(retrying, id))
 
-    is_refreshed = refreshed_as(ann, id) is not none
+    is_refreshed = linked(ann, id, "refreshed_as") is not none
     expect is_refreshed or reply.end is not :status(201)
     expect ann.get("/edits").int_at("items.size") == if is_refreshed { 2 } else { 1 }
 
@@ -965,15 +973,6 @@ test "a preview and what it read survive a power loss" with scenarios {
 
 fn undo(client: TestClient, id: Str) -> Reply { client.post("/edits/{id}/undo", "") }
 
-// The field has to be there, even if it's null.
-fn pending_undo(client: TestClient, id: Str) -> Text? {
-  json.decode<Text?>(client.get("/edits/{id}").json_at("pending_undo"))
-}
-
-fn is_refused(reply: Reply, code: Str) -> Bool {
-  reply.status() == 409 and reply.text_at("error") == code
-}
-
 // Each ticket's status, and the month and day that it's due.
 fn standings(client: TestClient) -> List<Text> {
   records = client.get("/tables/tickets/records")
@@ -1010,7 +1009,7 @@ fn with_moved_tickets(scenario: fn(Moved)) {
 test "an undo is a pending edit of the written rows, whatever else has changed" with scenarios {
   with_moved_tickets(Moved { ann, ids, moving, .. } => {
     _ = change(ann, ids[0], `{"priority":9}`)
-    expect pending_undo(ann, moving) is none
+    expect linked(ann, moving, "pending_undo") is none
     made = undo(ann, moving)
     id = made.text_at("id")
     expect made.status() == 201 and made.text_at("status") == "pending"
@@ -1027,9 +1026,10 @@ test "an undo is a pending edit of the written rows, whatever else has changed" 
     expect rows.json_at("items.0.set")
       == `{"status":{"value":"open","reads":[]},"due":{"value":"2027-03-10","reads":[]}}`
 
-    expect pending_undo(ann, moving) == id and pending_undo(ann, id) is none
-    expect is_refused(undo(ann, moving), "undo_pending")
-    expect is_refused(undo(ann, id), "is_undo") and is_refused(refresh(ann, id), "is_undo")
+    expect linked(ann, moving, "pending_undo") == id and linked(ann, id, "pending_undo") is none
+    expect is_refused(undo(ann, moving), 409, "undo_pending")
+    expect is_refused(undo(ann, id), 409, "is_undo")
+      and is_refused(refresh(ann, id), 409, "is_undo")
   })
 }
 
@@ -1045,14 +1045,15 @@ test "once a manager accepts an undo, the old values are back and the rows are u
     expect ticket(ann, ids[0]) == `{"title":null,"status":"open","priority":9,"due":"2027-03-10"}`
 
     original = ann.get("/edits/{moving}")
-    expect original.text_at("status") == "accepted" and pending_undo(ann, moving) is none
+    expect original.text_at("status") == "accepted" and linked(ann, moving, "pending_undo") is none
     expect original.json_at("rows")
       == `{"ready":0,"failed":1,"written":0,"set_aside":1,"discarded":0,"undone":2}`
     expect ann.get("/edits/{moving}/rows?status=undone").int_at("items.size") == 2
     expect ann.get("/edits/{moving}/rows?status=written").int_at("items.size") == 0
 
-    expect is_refused(undo(ann, moving), "nothing_to_undo")
-    expect is_refused(undo(ann, id), "is_undo") and is_refused(refresh(ann, id), "is_undo")
+    expect is_refused(undo(ann, moving), 409, "nothing_to_undo")
+    expect is_refused(undo(ann, id), 409, "is_undo")
+      and is_refused(refresh(ann, id), 409, "is_undo")
   })
 }
 
@@ -1085,15 +1086,15 @@ test "an undone edit can still be refreshed, and its fresh preview is undone by 
     fresh = refresh(ann, moving).text_at("id")
     rows = ann.get("/edits/{fresh}/rows")
     expect rows.int_at("items.size") == 1 and rows.text_at("items.0.record") == ids[2]
-    expect is_refused(undo(ann, fresh), "nothing_to_undo")
+    expect is_refused(undo(ann, fresh), 409, "nothing_to_undo")
 
     _ = accept(mia, fresh)
     expect standings(ann)[2] == "moved 03-16"
-    expect is_refused(undo(ann, moving), "nothing_to_undo")
+    expect is_refused(undo(ann, moving), 409, "nothing_to_undo")
 
     _ = accept(mia, undo(ann, fresh).text_at("id"))
     expect ticket(ann, ids[2]) == `{"title":null,"status":"open","priority":6,"due":"2027-03-10"}`
-    expect is_already_refreshed(refresh(ann, moving))
+    expect is_refused(refresh(ann, moving), 409, "already_refreshed")
   })
 }
 
@@ -1101,11 +1102,11 @@ test "an edit that's pending, rejected or wrote nothing has nothing to undo" wit
   with_team((ann, mia) => {
     _ = add_tickets(mia)
     (first, second, third) = (push_back(ann), push_back(ann), push_back(ann))
-    expect is_refused(undo(ann, first), "nothing_to_undo")
+    expect is_refused(undo(ann, first), 409, "nothing_to_undo")
     _ = accept(mia, first)
     expect accept(mia, second).int_at("rows.set_aside") == 2
     _ = reject(ann, third)
-    for id in [second, third] { expect is_refused(undo(ann, id), "nothing_to_undo") }
+    for id in [second, third] { expect is_refused(undo(ann, id), 409, "nothing_to_undo") }
     expect undo(ann, "unknown").status() == 404
     expect ann.get("/edits").int_at("items.size") == 3
   })
@@ -1124,7 +1125,7 @@ test "an undo's row fails if its record has changed or gone" with scenarios {
     expect accept(mia, id).int_at("rows.set_aside") == 1
     expect ann.get("/edits/{id}/rows").json_at("items.0.conflict") == `{"reason":"deleted"}`
     expect standings(ann)[0] == "moved 04-01"
-    expect is_refused(refresh(ann, id), "is_undo")
+    expect is_refused(refresh(ann, id), 409, "is_undo")
 
     again = undo(ann, moving)
     expect again.status() == 201 and again.int_at("rows.failed") == 2
@@ -1164,9 +1165,9 @@ test "an undo is retried and raced like any edit, and outlasts its original" wit
     })
 
     expect replies.count(reply => reply.status() == 201) == 1
-    expect replies.count(reply => is_refused(reply, "undo_pending")) == 1
+    expect replies.count(reply => is_refused(reply, 409, "undo_pending")) == 1
 
-    id = pending_undo(ann, moving) else panic("one was saved")
+    id = linked(ann, moving, "pending_undo") else panic("one was saved")
     expect mia.delete("/edits/{moving}").status() == 204
     expect undo(ann, moving).status() == 404
     expect accept(mia, id).int_at("rows.written") == 2
@@ -1194,7 +1195,7 @@ test "undos that race with an accept, a reject and a delete undo each row once" 
     _ = change(ann, ids[1], `{"status":"moved","due":"2027-03-12"}`)
 
     _ = undo(ann, moving)
-    if pending_undo(ann, moving) is some(last) { _ = accept(mia, last) }
+    if linked(ann, moving, "pending_undo") is some(last) { _ = accept(mia, last) }
     expect standings(ann) == if was_undone { two_moved } else { all_open }
     expect ann.get("/edits/{moving}").int_at("rows.undone") == 2
   })
@@ -1206,12 +1207,12 @@ test "whatever fails, an undo is saved whole or not at all, and only once" with 
     retrying = ann.with_header("idempotency-key", "k")
     reply = simulate(() => undo(retrying, moving))
 
-    is_saved = pending_undo(ann, moving) is not none
+    is_saved = linked(ann, moving, "pending_undo") is not none
     expect is_saved or reply.end is not :status(201)
     expect ann.get("/edits").int_at("items.size") == if is_saved { 2 } else { 1 }
 
     id = undo(retrying, moving).text_at("id")
-    expect pending_undo(ann, moving) == id and ann.get("/edits").int_at("items.size") == 2
+    expect linked(ann, moving, "pending_undo") == id and ann.get("/edits").int_at("items.size") == 2
     expect ann.get("/edits/{id}/rows?status=ready").int_at("items.size") == 2
   })
 }
@@ -1223,7 +1224,7 @@ test "whatever fails, an undo's records and its original's rows change together"
     retrying = mia.with_header("idempotency-key", "k")
     reply = simulate(() => accept(retrying, id))
 
-    is_accepted = pending_undo(ann, moving) is none
+    is_accepted = linked(ann, moving, "pending_undo") is none
     expect is_accepted or reply.end is not :status(200)
     expect standings(ann) == if is_accepted { all_open } else { two_moved }
     expect ann.get("/edits/{moving}").int_at("rows.undone") == if is_accepted { 2 } else { 0 }
@@ -1259,7 +1260,8 @@ test "the edits that an earlier release saved are as it left them" with scenario
     expect edits.json_at("items.1.set") == `{"a":"b","b":"a"}`
     expect edits.text_at("items.1.submitted.by") == "root"
     expect edits.int_at("items.1.rows.written") == 1 and edits.int_at("items.1.rows.set_aside") == 1
-    expect edits.text_at("items.0.refresh_of") == swap and refreshed_as(mia, swap) == fresh
+    expect edits.text_at("items.0.refresh_of") == swap
+      and linked(mia, swap, "refreshed_as") == fresh
 
     _ = accept(mia, fresh)
     expect pair(mia, 0) == `{"a":null,"b":1}` and pair(mia, 1) == `{"a":null,"b":3}`
@@ -1276,13 +1278,6 @@ test "an edit that an earlier release accepted can be undone" with scenarios {
 
 fn refresh_failed(client: TestClient, id: Str) -> Reply {
   client.post("/edits/{id}/refresh-failed", "")
-}
-
-// The field has to be there even if it's null, and to be the same in the list of edits.
-fn failed_refreshed_as(client: TestClient, id: Str) -> Text? {
-  shown = client.get("/edits/{id}")
-  expect client.get("/edits").body.contains(shown.body)
-  json.decode<Text?>(shown.json_at("failed_refreshed_as"))
 }
 
 // The month and day that each ticket is due.
@@ -1344,7 +1339,7 @@ test "failed rows get a fresh preview as they are now, which a manager accepts" 
     expect due_days(ann) == ["03-11", "03-10", "03-13", "03-24", "03-10"]
     expect ann.get("/edits/{first}").json_at("rows") == one_one_and_three
     expect ann.get("/edits/{first}/rows").body == earlier_rows
-    expect refreshed_as(ann, first) is none
+    expect linked(ann, first, "refreshed_as") is none
   })
 }
 
@@ -1372,7 +1367,7 @@ test "rows that fail again are previewed from the fresh preview" with scenarios 
     kill()
     start([])
     _ = change(ann, ids[3], `{"priority":4}`)
-    expect is_already_refreshed(refresh_failed(ann, first))
+    expect is_refused(refresh_failed(ann, first), 409, "already_refreshed")
     last = refresh_failed(ann, fresh)
     expect last.text_at("refresh_of") == fresh
     expect outline(ann, last.text_at("id"), ids) == ["4 ready 2027-03-14", "5 failed"]
@@ -1391,7 +1386,7 @@ test "failed and set-aside rows are dealt with at once, in either order" with sc
     }
 
     expect outline(ann, of_set_aside, ids) == ["2 ready 2027-03-16"]
-    expect refreshed_as(ann, first) == of_set_aside
+    expect linked(ann, first, "refreshed_as") == of_set_aside
     for id in [of_failed, of_set_aside] { _ = accept(mia, id) }
     expect due_days(ann) == ["03-11", "03-16", "03-13", "03-10", "03-10"]
   })
@@ -1411,7 +1406,7 @@ test "a fresh preview of failed rows is refreshed and undone like any other" wit
     expect due_days(ann) == ["03-11", "03-10", "03-17", "03-14", "03-10"]
     _ = accept(mia, undo(ann, fresh).text_at("id"))
     expect due_days(ann) == ["03-11", "03-10", "03-17", "03-10", "03-10"]
-    expect is_already_refreshed(refresh_failed(ann, first))
+    expect is_refused(refresh_failed(ann, first), 409, "already_refreshed")
   })
 }
 
@@ -1420,7 +1415,7 @@ test "rows whose filter failed are previewed again, once their edit is accepted"
     (id, rejected) = (mark_urgent(ann), mark_urgent(ann))
     _ = reject(ann, rejected)
     for other in [id, rejected] {
-      expect is_refused(refresh_failed(ann, other), "nothing_failed")
+      expect is_refused(refresh_failed(ann, other), 409, "nothing_failed")
     }
 
     _ = accept(mia, id)
@@ -1442,15 +1437,15 @@ test "failed rows aren't previewed for a guest, an undo or an edit that has none
 
     fresh = refresh(ann, first).text_at("id")
     _ = accept(mia, fresh)
-    expect is_refused(refresh_failed(ann, fresh), "nothing_failed")
+    expect is_refused(refresh_failed(ann, fresh), 409, "nothing_failed")
     expect refresh_failed(ann, "unknown").status() == 404
 
     // That holds for an undo that's accepted and has a failed row, too.
     _ = change(ann, ids[0], `{"due":"2027-04-01"}`)
     undoing = undo(ann, first).text_at("id")
-    expect is_refused(refresh_failed(ann, undoing), "is_undo")
+    expect is_refused(refresh_failed(ann, undoing), 409, "is_undo")
     expect accept(mia, undoing).int_at("rows.failed") == 1
-    expect is_refused(refresh_failed(ann, undoing), "is_undo")
+    expect is_refused(refresh_failed(ann, undoing), 409, "is_undo")
   })
 }
 
@@ -1458,38 +1453,39 @@ test "failed rows get another fresh preview only once the last is rejected" with
   with_failed_rows(Failing { ann, mia, ids, first } => {
     of_set_aside = refresh(ann, first).text_at("id")
     unwanted = refresh_failed(ann, first).text_at("id")
-    expect is_already_refreshed(refresh_failed(mia, first))
+    expect is_refused(refresh_failed(mia, first), 409, "already_refreshed")
     _ = reject(ann, unwanted)
     if each(false, true) { expect mia.delete("/edits/{unwanted}").status() == 204 }
-    expect refreshed_as(ann, first) == of_set_aside
+    expect linked(ann, first, "refreshed_as") == of_set_aside
 
     _ = change(ann, ids[2], `{"priority":3}`)
     fresh = refresh_failed(ann, first).text_at("id")
     _ = accept(mia, fresh)
     _ = reject(ann, of_set_aside)
     for id in [fresh, of_set_aside] { expect mia.delete("/edits/{id}").status() == 204 }
-    expect is_already_refreshed(refresh_failed(ann, first))
+    expect is_refused(refresh_failed(ann, first), 409, "already_refreshed")
     expect due_days(ann) == ["03-11", "03-10", "03-13", "03-10", "03-10"]
   })
 }
 
 test "an edit names its failed rows' fresh preview, unless that was rejected" with scenarios {
   with_failed_rows(Failing { ann, mia, first, .. } => {
-    expect failed_refreshed_as(ann, first) is none
+    expect linked(ann, first, "failed_refreshed_as") is none
     unwanted = refresh_failed(ann, first).text_at("id")
     of_set_aside = refresh(ann, first).text_at("id")
-    expect failed_refreshed_as(ann, first) == unwanted and refreshed_as(ann, first) == of_set_aside
+    expect linked(ann, first, "failed_refreshed_as") == unwanted
+      and linked(ann, first, "refreshed_as") == of_set_aside
 
     _ = reject(ann, unwanted)
-    expect failed_refreshed_as(ann, first) is none
+    expect linked(ann, first, "failed_refreshed_as") is none
     expect mia.delete("/edits/{unwanted}").status() == 204
-    expect failed_refreshed_as(ann, first) is none
+    expect linked(ann, first, "failed_refreshed_as") is none
 
     fresh = refresh_failed(ann, first).text_at("id")
     _ = accept(mia, fresh)
     expect mia.delete("/edits/{fresh}").status() == 204
-    expect failed_refreshed_as(ann, first) == fresh
-    expect failed_refreshed_as(ann, undo(ann, first).text_at("id")) is none
+    expect linked(ann, first, "failed_refreshed_as") == fresh
+    expect linked(ann, undo(ann, first).text_at("id"), "failed_refreshed_as") is none
   })
 }
 
@@ -1518,10 +1514,10 @@ test "previews of failed and set-aside rows that race make one of each" with sce
       })
     })
 
-    expect refreshed_as(ann, first) == replies[0].text_at("id")
+    expect linked(ann, first, "refreshed_as") == replies[0].text_at("id")
     expect replies[1..].count(reply => reply.status() == 201) == 1
-    expect replies[1..].count(reply => is_already_refreshed(reply)) == 1
-    expect is_already_refreshed(refresh_failed(ann, first))
+    expect replies[1..].count(reply => is_refused(reply, 409, "already_refreshed")) == 1
+    expect is_refused(refresh_failed(ann, first), 409, "already_refreshed")
   })
 }
 
@@ -1544,7 +1540,9 @@ test "previews that race with an accept, a reject and a delete write a failed ro
     for at in 0..edits.int_at("items.size") {
       id = edits.text_at("items.{at}.id")
       _ = accept(mia, id)
-      if id != first { expect is_refused(refresh(ann, id), "nothing_set_aside") }
+      if id != first {
+        expect is_refused(refresh(ann, id), 409, "nothing_set_aside")
+      }
     }
 
     expect due_days(ann) == ["03-11", "03-10", "03-13", "03-10", "03-10"]
@@ -1562,7 +1560,7 @@ test "whatever fails, a preview of failed rows is saved whole or not at all, and
     fresh = refresh_failed(retrying, first).text_at("id")
     expect ann.get("/edits").int_at("items.size") == 2
     expect outline(ann, fresh, ids) == ["3 failed", "4 failed", "5 failed"]
-    expect is_already_refreshed(refresh_failed(ann, first))
+    expect is_refused(refresh_failed(ann, first), 409, "already_refreshed")
   })
 }
 
@@ -1577,7 +1575,8 @@ test "rows that failed under an earlier release can be previewed again" with sce
     _ = change(mia, mia.get("/tables/tickets/records").text_at("items.2.id"), `{"priority":3}`)
     _ = accept(mia, refresh_failed(mia, first).text_at("id"))
     expect due_days(mia) == ["03-11", "03-16", "03-13", "03-10", "03-10"]
-    expect refreshed_as(mia, first) == of_set_aside and is_already_refreshed(refresh(mia, first))
+    expect linked(mia, first, "refreshed_as") == of_set_aside
+      and is_refused(refresh(mia, first), 409, "already_refreshed")
   })
 }
 
