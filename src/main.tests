@@ -15,6 +15,11 @@ fn with_server(scenario: fn()) {
   scenarios.run(main, settings: ["ADMIN_NAME=root", "ADMIN_PASSWORD=a long password"], scenario)
 }
 
+fn crash_and_restart() {
+  kill()
+  start([])
+}
+
 fn log_in_admin() -> TestClient {
   as_user("root")
     .with_login(anonymous().post("/login", "name=root&password=a+long+password", :form))
@@ -49,8 +54,7 @@ test "a table is made once, and survives a crash" with scenarios {
     made = mia.post("/tables", tickets)
     expect made.status() == 201 and made.body == tickets
 
-    kill()
-    start([])
+    crash_and_restart()
     expect mia.post("/tables", tickets).status() == 409
   })
 }
@@ -113,8 +117,7 @@ test "an admin takes away another admin's access, but never their own" with scen
     expect set_role(root.client, ann.id, :guest).status() == 204
     expect accept(ann.client, id).status() == 403
 
-    kill()
-    start([])
+    crash_and_restart()
     expect accept(ann.client, id).status() == 403
     for role in Role.all {
       expect is_refused(set_role(root.client, root.id, role), 403, "outranked")
@@ -220,8 +223,7 @@ test "a new password ends the old one and every earlier token" with scenarios {
     expect as_user("root").with_login(changed).get("/members").status() == 200
     for client in earlier { expect client.get("/members").status() == 401 }
 
-    kill()
-    start([])
+    crash_and_restart()
     expect log_in("root", "a long password").status() == 401
     expect log_in("root", "a new password").status() == 200
   })
@@ -310,10 +312,7 @@ fn Team.take_step(edit self, step: AccessStep) {
     :set_role(by, number, role) => @set_role(@live_token(by), number % @accounts.size, role)
     :change_password(by, is_right) => @change_password(@live_token(by), is_right)
     :log_in(number) => @log_in(number % @accounts.size)
-    :restart => {
-      kill()
-      start([])
-    }
+    :restart => crash_and_restart()
   }
 }
 
@@ -363,6 +362,16 @@ fn add_tickets(manager: TestClient, table_name: Str = "tickets") -> List<Text> {
   expect manager.post("/tables", tickets.replace("tickets", table_name)).status() == 201
   added = manager.post("/tables/{table_name}/records", four_tickets)
   List.filled_by(4, index => added.text_at("ids.{index}"))
+}
+
+data OpenTicket is Json { status: Text = "open", priority: Int?, due: Text = "2027-03-10" }
+
+// Makes the table with a ticket for each priority, and returns their ids.
+fn add_open_tickets(manager: TestClient, priorities: [Int?]) -> List<Text> {
+  expect manager.post("/tables", tickets).status() == 201
+  records = priorities.map(priority => OpenTicket { priority })
+  added = manager.post("/tables/tickets/records", json.object().put("records", records).finish())
+  List.filled_by(priorities.size, at => added.text_at("ids.{at}"))
 }
 
 fn change(client: TestClient, id: Str, values: Str) -> Reply {
@@ -497,10 +506,15 @@ test "a table, a batch and a formula can reach their limits, but not pass them" 
 
 fn accept(client: TestClient, id: Str) -> Reply { client.post("/edits/{id}/accept", "") }
 
-fn due_dates(client: TestClient) -> List<Text> {
+// Each ticket's values in those fields, with a space between them.
+fn values_of(client: TestClient, fields: [Text]) -> List<Text> {
   records = client.get("/tables/tickets/records")
-  List.filled_by(records.int_at("items.size"), at => records.text_at("items.{at}.values.due"))
+  List.filled_by(records.int_at("items.size"), at => {
+    fields.map(field => records.text_at("items.{at}.values.{field}")).join(" ")
+  })
 }
+
+fn due_dates(client: TestClient) -> List<Text> { values_of(client, ["due"]) }
 
 const pushed_back_once: List<Text> = ["2027-03-11", "2027-04-02", "2027-03-01", "2027-04-01"]
 
@@ -678,12 +692,7 @@ fn with_fresh_preview(scenario: fn(Refreshed)) {
     ann = add_person(root, "ann", :analyst).client
     bo = add_person(root, "bo", :analyst).client
     mia = add_person(root, "mia", :manager).client
-    expect mia.post("/tables", tickets).status() == 201
-    ids = List.filled_by(3, at => {
-      record = json.object().put("status", "open").put("priority", at + 1).put("due", "2027-03-10")
-      ann.post("/tables/tickets/records", "\{\"records\":[{record.finish()}]}").text_at("ids.0")
-    })
-
+    ids = add_open_tickets(mia, [1, 2, 3])
     first = push_back(ann)
     _ = change(ann, ids[1], `{"priority":5}`)
     _ = change(ann, ids[2], `{"priority":6}`)
@@ -711,8 +720,7 @@ test "an edit is refreshed after each rejection, even one that's deleted" with s
   with_fresh_preview(Refreshed { bo, mia, first, fresh, .. } => {
     _ = reject(bo, fresh)
     expect mia.delete("/edits/{fresh}").status() == 204
-    kill()
-    start([])
+    crash_and_restart()
     expect reject(mia, refresh(bo, first).text_at("id")).status() == 200
     _ = accept(mia, refresh(bo, first).text_at("id"))
     expect due_dates(bo) == ["2027-03-11", "2027-03-15", "2027-03-16"]
@@ -973,17 +981,12 @@ test "a preview and what it read survive a power loss" with scenarios {
 
 fn undo(client: TestClient, id: Str) -> Reply { client.post("/edits/{id}/undo", "") }
 
-// Each ticket's status, and the month and day that it's due.
-fn standings(client: TestClient) -> List<Text> {
-  records = client.get("/tables/tickets/records")
-  List.filled_by(records.int_at("items.size"), at => {
-    values = "items.{at}.values"
-    "{records.text_at("{values}.status")} {records.text_at("{values}.due").trim_prefix("2027-")}"
-  })
-}
+const moved_fields: List<Text> = ["status", "due"]
+const all_open = List.filled(4, Text("open 2027-03-10"))
 
-const all_open: List<Text> = ["open 03-10", "open 03-10", "open 03-10", "open 03-10"]
-const two_moved: List<Text> = ["moved 03-11", "moved 03-12", "open 03-10", "open 03-10"]
+const two_moved: List<Text> = [
+  "moved 2027-03-11", "moved 2027-03-12", "open 2027-03-10", "open 2027-03-10",
+]
 
 // The accepted edit `moving` wrote the first two tickets, set the third aside and failed on the
 // last.
@@ -991,17 +994,12 @@ data Moved { ann: TestClient, mia: TestClient, ids: List<Text>, moving: Text }
 
 fn with_moved_tickets(scenario: fn(Moved)) {
   with_team((ann, mia) => {
-    expect mia.post("/tables", tickets).status() == 201
-    ids = ["1", "2", "3", "null"].map(priority => {
-      record = `{"status":"open","due":"2027-03-10","priority":` + priority + "}"
-      ann.post("/tables/tickets/records", "\{\"records\":[{record}]}").text_at("ids.0")
-    })
-
+    ids = add_open_tickets(mia, [1, 2, 3, none])
     set: List<(Text, Text)> = [("status", "'moved'"), ("due", "due + priority")]
     moving = submit(ann, "status = 'open'", set).text_at("id")
     _ = change(ann, ids[2], `{"priority":6}`)
     _ = accept(mia, moving)
-    expect standings(ann) == two_moved
+    expect values_of(ann, moved_fields) == two_moved
     scenario(Moved { ann, mia, ids, moving })
   })
 }
@@ -1017,7 +1015,7 @@ test "an undo is a pending edit of the written rows, whatever else has changed" 
     expect not made.body.contains(`"filter"`) and not made.body.contains(`"set"`)
     expect made.int_at("rows.ready") == 2 and made.int_at("rows.failed") == 0
     expect ann.get("/edits").json_at("items.0") == made.body
-    expect standings(ann) == two_moved
+    expect values_of(ann, moved_fields) == two_moved
 
     rows = ann.get("/edits/{id}/rows")
     expect rows.int_at("items.size") == 2 and rows.text_at("items.0.record") == ids[0]
@@ -1041,7 +1039,7 @@ test "once a manager accepts an undo, the old values are back and the rows are u
     expect accept(ann, id).status() == 403
     expect accept(mia, id).json_at("rows")
       == `{"ready":0,"failed":0,"written":2,"set_aside":0,"discarded":0,"undone":0}`
-    expect standings(ann) == all_open
+    expect values_of(ann, moved_fields) == all_open
     expect ticket(ann, ids[0]) == `{"title":null,"status":"open","priority":9,"due":"2027-03-10"}`
 
     original = ann.get("/edits/{moving}")
@@ -1066,8 +1064,7 @@ test "a row stays undone once its undo is deleted, and the others get another ch
     expect ann.get("/edits/{id}/rows").json_at("items.1.conflict")
       == `{"reason":"changed","fields":["due"]}`
     expect mia.delete("/edits/{id}").status() == 204
-    kill()
-    start([])
+    crash_and_restart()
 
     _ = change(ann, ids[0], `{"status":"moved","due":"2027-03-11"}`)
     _ = change(ann, ids[1], `{"due":"2027-03-12"}`)
@@ -1075,7 +1072,7 @@ test "a row stays undone once its undo is deleted, and the others get another ch
     rows = ann.get("/edits/{again}/rows")
     expect rows.int_at("items.size") == 1 and rows.text_at("items.0.record") == ids[1]
     _ = accept(mia, again)
-    expect standings(ann)[..2] == ["moved 03-11", "open 03-10"]
+    expect values_of(ann, moved_fields)[..2] == ["moved 2027-03-11", "open 2027-03-10"]
   })
 }
 
@@ -1089,7 +1086,7 @@ test "an undone edit can still be refreshed, and its fresh preview is undone by 
     expect is_refused(undo(ann, fresh), 409, "nothing_to_undo")
 
     _ = accept(mia, fresh)
-    expect standings(ann)[2] == "moved 03-16"
+    expect values_of(ann, moved_fields)[2] == "moved 2027-03-16"
     expect is_refused(undo(ann, moving), 409, "nothing_to_undo")
 
     _ = accept(mia, undo(ann, fresh).text_at("id"))
@@ -1124,7 +1121,7 @@ test "an undo's row fails if its record has changed or gone" with scenarios {
     _ = ann.delete("/tables/tickets/records/{ids[0]}")
     expect accept(mia, id).int_at("rows.set_aside") == 1
     expect ann.get("/edits/{id}/rows").json_at("items.0.conflict") == `{"reason":"deleted"}`
-    expect standings(ann)[0] == "moved 04-01"
+    expect values_of(ann, moved_fields)[0] == "moved 2027-04-01"
     expect is_refused(refresh(ann, id), 409, "is_undo")
 
     again = undo(ann, moving)
@@ -1145,9 +1142,9 @@ test "an edit can be undone once a later edit of its records has been" with scen
     expect reject(ann, early.text_at("id")).status() == 200
 
     _ = accept(mia, undo(ann, later).text_at("id"))
-    expect standings(ann) == two_moved
+    expect values_of(ann, moved_fields) == two_moved
     _ = accept(mia, undo(ann, moving).text_at("id"))
-    expect standings(ann) == all_open
+    expect values_of(ann, moved_fields) == all_open
   })
 }
 
@@ -1171,7 +1168,7 @@ test "an undo is retried and raced like any edit, and outlasts its original" wit
     expect mia.delete("/edits/{moving}").status() == 204
     expect undo(ann, moving).status() == 404
     expect accept(mia, id).int_at("rows.written") == 2
-    expect standings(ann) == all_open
+    expect values_of(ann, moved_fields) == all_open
   })
 }
 
@@ -1189,14 +1186,14 @@ test "undos that race with an accept, a reject and a delete undo each row once" 
 
     // Whichever won, the tickets now hold what the edit wrote, so another undo would be written.
     was_undone = replies[0].status() == 200
-    expect standings(ann) == if was_undone { all_open } else { two_moved }
+    expect values_of(ann, moved_fields) == if was_undone { all_open } else { two_moved }
     expect replies.count(reply => reply.status() == 201) <= if was_undone { 0 } else { 1 }
     _ = change(ann, ids[0], `{"status":"moved","due":"2027-03-11"}`)
     _ = change(ann, ids[1], `{"status":"moved","due":"2027-03-12"}`)
 
     _ = undo(ann, moving)
     if linked(ann, moving, "pending_undo") is some(last) { _ = accept(mia, last) }
-    expect standings(ann) == if was_undone { two_moved } else { all_open }
+    expect values_of(ann, moved_fields) == if was_undone { two_moved } else { all_open }
     expect ann.get("/edits/{moving}").int_at("rows.undone") == 2
   })
 }
@@ -1226,11 +1223,11 @@ test "whatever fails, an undo's records and its original's rows change together"
 
     is_accepted = linked(ann, moving, "pending_undo") is none
     expect is_accepted or reply.end is not :status(200)
-    expect standings(ann) == if is_accepted { all_open } else { two_moved }
+    expect values_of(ann, moved_fields) == if is_accepted { all_open } else { two_moved }
     expect ann.get("/edits/{moving}").int_at("rows.undone") == if is_accepted { 2 } else { 0 }
 
     expect accept(retrying, id).int_at("rows.written") == 2
-    expect standings(ann) == all_open
+    expect values_of(ann, moved_fields) == all_open
   })
 }
 
@@ -1280,24 +1277,13 @@ fn refresh_failed(client: TestClient, id: Str) -> Reply {
   client.post("/edits/{id}/refresh-failed", "")
 }
 
-// The month and day that each ticket is due.
-fn due_days(client: TestClient) -> List<Text> {
-  due_dates(client).map(date => Text(date.trim_prefix("2027-")))
-}
-
 // The accepted edit `first` wrote the first of five tickets, set the second aside and failed on the
 // others, which have no priority.
 data Failing { ann: TestClient, mia: TestClient, ids: List<Text>, first: Text }
 
 fn with_failed_rows(scenario: fn(Failing)) {
   with_team((ann, mia) => {
-    expect mia.post("/tables", tickets).status() == 201
-    records = ["1", "2", "null", "null", "null"].map(priority => {
-      `{"status":"open","due":"2027-03-10","priority":` + priority + "}"
-    })
-
-    added = ann.post("/tables/tickets/records", "\{\"records\":[{records.join(",")}]}")
-    ids = List.filled_by(5, at => added.text_at("ids.{at}"))
+    ids = add_open_tickets(mia, [1, 2, none, none, none])
     first = push_back(ann)
     _ = change(ann, ids[1], `{"priority":6}`)
     expect accept(mia, first).json_at("rows") == one_one_and_three
@@ -1336,7 +1322,7 @@ test "failed rows get a fresh preview as they are now, which a manager accepts" 
 
     expect accept(ann, fresh).status() == 403
     expect accept(mia, fresh).status() == 200
-    expect due_days(ann) == ["03-11", "03-10", "03-13", "03-24", "03-10"]
+    expect due_dates(ann) == ["2027-03-11", "2027-03-10", "2027-03-13", "2027-03-24", "2027-03-10"]
     expect ann.get("/edits/{first}").json_at("rows") == one_one_and_three
     expect ann.get("/edits/{first}/rows").body == earlier_rows
     expect linked(ann, first, "refreshed_as") is none
@@ -1364,8 +1350,7 @@ test "rows that fail again are previewed from the fresh preview" with scenarios 
     _ = change(ann, ids[2], `{"priority":3}`)
     fresh = refresh_failed(ann, first).text_at("id")
     _ = accept(mia, fresh)
-    kill()
-    start([])
+    crash_and_restart()
     _ = change(ann, ids[3], `{"priority":4}`)
     expect is_refused(refresh_failed(ann, first), 409, "already_refreshed")
     last = refresh_failed(ann, fresh)
@@ -1388,7 +1373,7 @@ test "failed and set-aside rows are dealt with at once, in either order" with sc
     expect outline(ann, of_set_aside, ids) == ["2 ready 2027-03-16"]
     expect linked(ann, first, "refreshed_as") == of_set_aside
     for id in [of_failed, of_set_aside] { _ = accept(mia, id) }
-    expect due_days(ann) == ["03-11", "03-16", "03-13", "03-10", "03-10"]
+    expect due_dates(ann) == ["2027-03-11", "2027-03-16", "2027-03-13", "2027-03-10", "2027-03-10"]
   })
 }
 
@@ -1403,9 +1388,9 @@ test "a fresh preview of failed rows is refreshed and undone like any other" wit
       == ["3 set_aside 2027-03-13", "4 written 2027-03-14", "5 failed"]
 
     _ = accept(mia, refresh(ann, fresh).text_at("id"))
-    expect due_days(ann) == ["03-11", "03-10", "03-17", "03-14", "03-10"]
+    expect due_dates(ann) == ["2027-03-11", "2027-03-10", "2027-03-17", "2027-03-14", "2027-03-10"]
     _ = accept(mia, undo(ann, fresh).text_at("id"))
-    expect due_days(ann) == ["03-11", "03-10", "03-17", "03-10", "03-10"]
+    expect due_dates(ann) == ["2027-03-11", "2027-03-10", "2027-03-17", "2027-03-10", "2027-03-10"]
     expect is_refused(refresh_failed(ann, first), 409, "already_refreshed")
   })
 }
@@ -1464,7 +1449,7 @@ test "failed rows get another fresh preview only once the last is rejected" with
     _ = reject(ann, of_set_aside)
     for id in [fresh, of_set_aside] { expect mia.delete("/edits/{id}").status() == 204 }
     expect is_refused(refresh_failed(ann, first), 409, "already_refreshed")
-    expect due_days(ann) == ["03-11", "03-10", "03-13", "03-10", "03-10"]
+    expect due_dates(ann) == ["2027-03-11", "2027-03-10", "2027-03-13", "2027-03-10", "2027-03-10"]
   })
 }
 
@@ -1545,7 +1530,7 @@ test "previews that race with an accept, a reject and a delete write a failed ro
       }
     }
 
-    expect due_days(ann) == ["03-11", "03-10", "03-13", "03-10", "03-10"]
+    expect due_dates(ann) == ["2027-03-11", "2027-03-10", "2027-03-13", "2027-03-10", "2027-03-10"]
   })
 }
 
@@ -1574,7 +1559,7 @@ test "rows that failed under an earlier release can be previewed again" with sce
     (of_set_aside, first) = (edits.text_at("items.0.id"), edits.text_at("items.1.id"))
     _ = change(mia, mia.get("/tables/tickets/records").text_at("items.2.id"), `{"priority":3}`)
     _ = accept(mia, refresh_failed(mia, first).text_at("id"))
-    expect due_days(mia) == ["03-11", "03-16", "03-13", "03-10", "03-10"]
+    expect due_dates(mia) == ["2027-03-11", "2027-03-16", "2027-03-13", "2027-03-10", "2027-03-10"]
     expect linked(mia, first, "refreshed_as") == of_set_aside
       and is_refused(refresh(mia, first), 409, "already_refreshed")
   })
@@ -1668,10 +1653,7 @@ fn History.take_step(edit self, step: Step) {
         is some(at) {
       @act_on(at, step)
     }
-    :crash => {
-      kill()
-      start([])
-    }
+    :crash => crash_and_restart()
     :next_day => {
       wait(day)
       @saved.clear()
