@@ -10,44 +10,26 @@ import server/scenarios {
 }
 import ./model { Slot, pick }
 import ./model_edits { ModelEdit, Rows, ShownRow, shown_values }
+import ./scenes/helpers {
+  Person, accept, add_open_tickets, add_person, add_tickets, change, change_password,
+  crash_and_restart, due_dates, edit_body, is_refused, linked, log_in, log_in_admin, push_back,
+  pushed_back_once, refresh, refresh_failed, reject, set_role, submit, ticket, tickets, undo,
+  values_of, with_team, with_two_admins,
+}
 
-fn with_server(scenario: fn()) {
+pub fn with_server(scenario: fn()) {
   scenarios.run(main, settings: ["ADMIN_NAME=root", "ADMIN_PASSWORD=a long password"], scenario)
 }
 
-fn crash_and_restart() {
-  kill()
-  start([])
-}
-
-fn log_in_admin() -> TestClient {
-  as_user("root")
-    .with_login(anonymous().post("/login", "name=root&password=a+long+password", :form))
-}
-
-data Person { client: TestClient, id: Text }
-
-fn add_person(admin: TestClient, name: Str, role: Role) -> Person {
-  joined = anonymous().post("/join", "name={name}&password={name}+password", :form)
-  id = joined.text_at("id")
-  expect set_role(admin, id, role).status() == 204
-  Person { client: as_user(name).with_login(joined), id }
-}
-
-// Runs a scenario with Ann, who is an analyst, and Mia, who is a manager.
-fn with_team(scenario: fn(TestClient, TestClient)) {
-  with_server(() => {
-    root = log_in_admin()
-    scenario(add_person(root, "ann", :analyst).client, add_person(root, "mia", :manager).client)
+// Starts the server on data that an earlier release saved. A test can't check a password that the
+// real program hashed, so this adds another admin.
+pub fn with_data(journal: [u8], scenario: fn(TestClient)) {
+  settings: List<Str> = ["ADMIN_NAME=mia", "ADMIN_PASSWORD=mia password"]
+  scenarios.run(main, settings: settings, files: [("data/state.1", journal)], () => {
+    login = anonymous().post("/login", "name=mia&password=mia+password", :form)
+    scenario(as_user("mia").with_login(login))
   })
 }
-
-fn is_refused(reply: Reply, status: Int, code: Str) -> Bool {
-  reply.status() == status and reply.text_at("error") == code
-}
-
-const tickets =
-  `{"name":"tickets","fields":{"title":"text","status":"text","priority":"number","due":"date"}}`
 
 test "a table is made once, and survives a crash" with scenarios {
   with_team((_, mia) => {
@@ -88,23 +70,6 @@ test "a member's role applies from their next request" with scenarios {
     root_id = root.get("/members").text_at("items.0.id")
     expect root.put("/members/{root_id}/role", `{"role":"guest"}`).status() == 403
     expect root.put("/members/nobody/role", `{"role":"analyst"}`).status() == 404
-  })
-}
-
-fn set_role(client: TestClient, id: Str, role: Role) -> Reply {
-  client.put("/members/{id}/role", json.object().put("role", role.name).finish())
-}
-
-fn log_in(name: Str, password: Str) -> Reply {
-  anonymous().post("/login", json.object().put("name", name).put("password", password).finish())
-}
-
-// Runs a scenario with Root and Ann, who are the only admins.
-fn with_two_admins(scenario: fn(Person, Person)) {
-  with_server(() => {
-    root = log_in_admin()
-    id = root.get("/members").text_at("items.0.id")
-    scenario(Person { client: root, id }, add_person(root, "ann", :admin))
   })
 }
 
@@ -198,11 +163,6 @@ test "no other character gets into a new name, wherever it's put" (character: Ch
       expect_join_with(character, name)
     }
   })
-}
-
-fn change_password(client: TestClient, old_password: Str, new_password: Str) -> Reply {
-  body = json.object().put("old_password", old_password).put("new_password", new_password)
-  client.post("/password", body.finish())
 }
 
 test "a new password ends the old one and every earlier token" with scenarios {
@@ -348,40 +308,6 @@ test "after any changes of role and password, each token has just the access tha
   })
 }
 
-const four_tickets = """
-  \{"records": [
-    \{"title": "Printer", "status": "open", "priority": 1, "due": "2027-03-10"},
-    \{"title": "Laptop", "status": "open", "priority": 3, "due": "2027-03-30"},
-    \{"title": "Badge", "status": "closed", "priority": 2, "due": "2027-03-01"},
-    \{"title": "Desk", "status": "open", "due": "2027-04-01"}
-  ]}
-  """
-
-// Returns the ids of Printer, Laptop, Badge and Desk.
-fn add_tickets(manager: TestClient, table_name: Str = "tickets") -> List<Text> {
-  expect manager.post("/tables", tickets.replace("tickets", table_name)).status() == 201
-  added = manager.post("/tables/{table_name}/records", four_tickets)
-  List.filled_by(4, index => added.text_at("ids.{index}"))
-}
-
-data OpenTicket is Json { status: Text = "open", priority: Int?, due: Text = "2027-03-10" }
-
-// Makes the table with a ticket for each priority, and returns their ids.
-fn add_open_tickets(manager: TestClient, priorities: [Int?]) -> List<Text> {
-  expect manager.post("/tables", tickets).status() == 201
-  records = priorities.map(priority => OpenTicket { priority })
-  added = manager.post("/tables/tickets/records", json.object().put("records", records).finish())
-  List.filled_by(priorities.size, at => added.text_at("ids.{at}"))
-}
-
-fn change(client: TestClient, id: Str, values: Str) -> Reply {
-  client.patch("/tables/tickets/records/{id}", "\{\"values\":{values}}")
-}
-
-fn ticket(client: TestClient, id: Str) -> Text {
-  client.get("/tables/tickets/records/{id}").json_at("values")
-}
-
 test "records are added, paged, changed and removed" with scenarios {
   with_team((ann, mia) => {
     ids = add_tickets(mia)
@@ -410,28 +336,6 @@ test "a batch with one bad value adds nothing, and says where it is" with scenar
     expect ann.get("/tables/tickets/records").int_at("items.size") == 4
     expect change(ann, ids[0], `{"owner":"me"}`).text_at("field") == "values.owner"
   })
-}
-
-fn edit_body(table_name: Str, filter: Str, set: [(Text, Text)]) -> Text {
-  json.object()
-    .put("table", table_name)
-    .put("filter", filter)
-    .put("set", Map.of_pairs(set))
-    .finish()
-}
-
-fn submit(
-  client: TestClient,
-  filter: Str,
-  set: [(Text, Text)],
-  table_name: Str = "tickets",
-) -> Reply {
-  client.post("/edits", edit_body(table_name, filter, set))
-}
-
-// Previews the spec's example, and returns the edit's id. Desk fails, since it has no priority.
-fn push_back(client: TestClient, table_name: Str = "tickets") -> Text {
-  submit(client, "status = 'open'", [("due", "due + priority")], table_name).text_at("id")
 }
 
 test "a preview shows each result and what it read, and writes nothing" with scenarios {
@@ -504,20 +408,6 @@ test "a table, a batch and a formula can reach their limits, but not pass them" 
   })
 }
 
-fn accept(client: TestClient, id: Str) -> Reply { client.post("/edits/{id}/accept", "") }
-
-// Each ticket's values in those fields, with a space between them.
-fn values_of(client: TestClient, fields: [Text]) -> List<Text> {
-  records = client.get("/tables/tickets/records")
-  List.filled_by(records.int_at("items.size"), at => {
-    fields.map(field => records.text_at("items.{at}.values.{field}")).join(" ")
-  })
-}
-
-fn due_dates(client: TestClient) -> List<Text> { values_of(client, ["due"]) }
-
-const pushed_back_once: List<Text> = ["2027-03-11", "2027-04-02", "2027-03-01", "2027-04-01"]
-
 test "a manager accepts an edit once, and its ready rows are written" with scenarios {
   with_team((ann, mia) => {
     _ = add_tickets(mia)
@@ -578,16 +468,6 @@ test "neither the selection nor today() moves after the preview" with scenarios 
   })
 }
 
-fn refresh(client: TestClient, id: Str) -> Reply { client.post("/edits/{id}/refresh", "") }
-
-// The id of the edit that this one names in that field. The field has to be there even if it's
-// null, and to be the same in the list of edits.
-fn linked(client: TestClient, id: Str, field: Str) -> Text? {
-  shown = client.get("/edits/{id}")
-  expect client.get("/edits").body.contains(shown.body)
-  json.decode<Text?>(shown.json_at(field))
-}
-
 test "set-aside rows get one fresh preview, which has to be accepted too" with scenarios {
   with_team((ann, mia) => {
     ids = add_tickets(mia)
@@ -635,8 +515,6 @@ test "a fresh preview has its own today()" with scenarios {
     expect due_dates(ann)[0] == "2027-03-08"
   })
 }
-
-fn reject(client: TestClient, id: Str) -> Reply { client.post("/edits/{id}/reject", "") }
 
 test "an edit is rejected by its author or a manager, and is then never written" with scenarios {
   with_team((ann, mia) => {
@@ -979,8 +857,6 @@ test "a preview and what it read survive a power loss" with scenarios {
   })
 }
 
-fn undo(client: TestClient, id: Str) -> Reply { client.post("/edits/{id}/undo", "") }
-
 const moved_fields: List<Text> = ["status", "due"]
 const all_open = List.filled(4, Text("open 2027-03-10"))
 
@@ -1236,15 +1112,6 @@ test "whatever fails, an undo's records and its original's rows change together"
 // whose `b` was blank, and set the second aside. That one has a pending fresh preview.
 const journal_before_undo: [u8] = embed "../test/data/before_undo.journal"
 
-// A test can't check a password that the real program hashed, so this adds another admin.
-fn with_data(journal: [u8], scenario: fn(TestClient)) {
-  settings: List<Str> = ["ADMIN_NAME=mia", "ADMIN_PASSWORD=mia password"]
-  scenarios.run(main, settings: settings, files: [("data/state.1", journal)], () => {
-    login = anonymous().post("/login", "name=mia&password=mia+password", :form)
-    scenario(as_user("mia").with_login(login))
-  })
-}
-
 fn pair(client: TestClient, at: Int) -> Text {
   client.get("/tables/pairs/records").json_at("items.{at}.values")
 }
@@ -1271,10 +1138,6 @@ test "an edit that an earlier release accepted can be undone" with scenarios {
     expect accept(mia, undo(mia, swap).text_at("id")).int_at("rows.written") == 1
     expect pair(mia, 0) == `{"a":1,"b":null}` and pair(mia, 1) == `{"a":3,"b":null}`
   })
-}
-
-fn refresh_failed(client: TestClient, id: Str) -> Reply {
-  client.post("/edits/{id}/refresh-failed", "")
 }
 
 // The accepted edit `first` wrote the first of five tickets, set the second aside and failed on the
