@@ -1,9 +1,9 @@
 // Compares previewing and accepting with a plain model, over generated histories. The model is
 // written from the spec, and shares nothing with the code: it keeps whole copies of the records,
 // and each recipe's effect is spelled out by hand.
-import time { Date }
 import ./edit_views
 import ./mass_edit { Recipe }
+import ./samples { stamp, today }
 import ./schema { Field, Record, Schema }
 import ./value { Value }
 
@@ -62,9 +62,6 @@ fn Model.accept(edit self, at: Size) {
     }
   }
 }
-
-const today = Date { year: 2027, month: 3, day: 1 }
-const stamp = Stamp { member_id: "mia", name: "Mia", at: Moment.epoch() }
 
 fn record_of(row: [Int; 3]) -> Record {
   Record { values: row.map(number => Value.number(value.Wide(number))) }

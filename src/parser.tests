@@ -2,6 +2,7 @@ import json
 import random
 import tasks
 import ./model { Slot, Sort }
+import ./samples { today }
 import ./schema { Column, Field, Record }
 import ./value { Number, Value }
 import ./operations
@@ -16,7 +17,7 @@ const scope = Scope {
       Field { name: "unknown", kind: :boolean },
     ],
   },
-  today: Date { year: 2027, month: 3, day: 1 },
+  today,
 }
 
 const record = Record {

@@ -1,11 +1,11 @@
-import time { Date }
 import ./parser { Scope }
+import ./samples { today }
 import ./schema { Field, Schema }
 import ./value { Number }
 
 const scope = Scope {
   schema: Schema { fields: ["a", "b", "c", "d"].map(name => Field { name, kind: :number }) },
-  today: Date { year: 2027, month: 3, day: 1 },
+  today,
 }
 
 const a: Column = 0

@@ -1,17 +1,15 @@
 // Follows one edit and all its fresh previews through generated histories. The edit adds 1 to each
 // record's `writes`, so the records themselves show a row that's written twice, or never. A
 // row fails while its `changes` is blank.
-import time { Date }
 import ./decisions
 import ./edit_views
-import ./mass_edit { Recipe, Stamp, Unwritten }
+import ./mass_edit { Recipe, Unwritten }
+import ./samples { stamp, today }
 import ./schema { Field, Record, Schema }
 import ./selection { Refresh, Selection }
 import ./state { State }
 import ./value { Value }
 
-const today = Date { year: 2027, month: 3, day: 1 }
-const stamp = Stamp { member_id: "mia", name: "Mia", at: Moment.epoch() }
 const record_ids: List<Text> = ["a", "b", "c", "d", "e"]
 
 const counting = Recipe {

@@ -1,5 +1,5 @@
 import ./decisions
-import ./mass_edit { Stamp }
+import ./samples { stamp, today }
 import ./schema { Field, Schema }
 
 // Three notes of 1,000 bytes, and a short one.
@@ -20,7 +20,7 @@ fn select(limits: Limits) -> Selection {
     assignments: [("body", "upper(body)")],
   }
 
-  of_table(notes(), recipe, Date { year: 2027, month: 3, day: 1 }, limits)
+  of_table(notes(), recipe, today, limits)
 }
 
 test "a selection that's too large is refused, and never cut short" {
@@ -38,7 +38,7 @@ test "the refusal counts failed rows apart, since the filter may not have select
     assignments: [("body", "'late'")],
   }
 
-  _ = of_table(notes(), recipe, Date { year: 2027, month: 3, day: 1 }, Limits { rows: 3 }) catch e {
+  _ = of_table(notes(), recipe, today, Limits { rows: 3 }) catch e {
     expect e.public_message()
       == "it's too large for one edit, which was full at 0 ready and 3 failed rows"
     return
@@ -47,12 +47,10 @@ test "the refusal counts failed rows apart, since the filter may not have select
   panic("it wasn't refused")
 }
 
-const stamp = Stamp { member_id: "mia", name: "Mia", at: Moment.epoch() }
-
 // Has the edit e set every note by this formula. Returns the smallest limits that it would fit.
 fn edit_notes(edit state: State, formula: Str) -> Limits {
   recipe = Recipe { table_name: "notes", filter: "true", assignments: [("body", formula)] }
-  selected = of_table(state, recipe, Date { year: 2027, month: 3, day: 1 })
+  selected = of_table(state, recipe, today)
   decisions.submit(edit state, "e", selected, stamp)
   decisions.accept(edit state, "e", stamp)
   Limits { rows: selected.rows.size, bytes: selected.bytes }

@@ -3,14 +3,13 @@
 import server/members
 import ./mass_edit { Recipe, Stamp, Status, Undo }
 import ./plan { Failure, Plan, Write }
+import ./samples { stamp }
 import ./schema { Cell, Field }
 import ./value { Number }
 
 const counters = Schema { fields: [Field { name: "n", kind: :number }] }
 
 fn counter(n: Number) -> Record { Record { values: [:number(n)] } }
-
-const stamp = Stamp { member_id: "someone", name: "Someone", at: Moment.epoch() }
 
 const recipe = Recipe { table_name: "t", filter: "true", assignments: [("n", "n * 2")] }
 const doubling = MassEdit { source: :formulas(recipe), submitted: stamp, ready: 1, failed: 0 }
@@ -33,7 +32,7 @@ fn example() -> State {
 
 // Returns the name of the rule that stops someone in this role from making the change, or "".
 fn refusal(role: Role, before: State, change: fn(edit State)) -> Text {
-  var after = copy before, tx = saved_state.fake_tx("someone", Moment.epoch(), role.rank)
+  var after = copy before, tx = saved_state.fake_tx(stamp.member_id, Moment.epoch(), role.rank)
   change(edit after)
   saved_state.run_rules(before, after, edit tx)
   tx.broken_rule?.text() else ""
@@ -100,7 +99,7 @@ test "only a manager accepts an edit" {
 test "an analyst can reject only their own edit, and can't delete one" {
   rule = "only a manager deletes an edit, or rejects someone else's"
   for (author, role, broken) in [
-    ("someone", Role.analyst, ""),
+    (stamp.member_id, Role.analyst, ""),
     ("other", Role.analyst, rule),
     ("other", Role.manager, ""),
   ] {

@@ -1,16 +1,14 @@
 // Follows one edit and all its undos through generated histories. Someone keeps putting the edit's
 // value back in the records, so only the stored marks can stop a row from being undone twice.
-import time { Date }
 import ./decisions
 import ./edit_views
-import ./mass_edit { Recipe, Stamp }
+import ./mass_edit { Recipe }
+import ./samples { stamp, today }
 import ./schema { Field, Record, Schema }
 import ./selection
 import ./state { State }
 import ./value { Number }
 
-const today = Date { year: 2027, month: 3, day: 1 }
-const stamp = Stamp { member_id: "mia", name: "Mia", at: Moment.epoch() }
 const record_ids: List<Text> = ["a", "b", "c"]
 
 // A record's value before the edit, after it, and after someone else's change. Only an undo ever

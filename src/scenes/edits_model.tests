@@ -6,10 +6,7 @@ import time
 import server/scenarios { Call, Reply, TestClient, day, wait }
 import ../model { Slot, pick }
 import ../model_edits { ModelEdit, Rows, ShownRow, shown_values }
-import ./helpers {
-  accept, change, crash_and_restart, edit_body, refresh, refresh_failed, reject, submit, undo,
-  with_team,
-}
+import ./helpers { crash_and_restart, edit_body, with_team }
 
 // Takes each step on the server and in a plain model. The tables t and t2 have the same fields, so
 // an edit that strayed into the other one would be noticed.
