@@ -2,8 +2,8 @@
 import tasks
 import server/scenarios { day, power_loss, start, wait }
 import ./helpers {
-  accept, add_tickets, change, due_dates, push_back, pushed_back_once, refresh, reject, submit,
-  ticket, with_team,
+  accept, add_open_tickets, add_tickets, change, due_dates, listed, push_back, pushed_back_once,
+  refresh, reject, submit, ticket, with_team,
 }
 
 test "a preview shows each result and what it read, and writes nothing" with scenarios {
@@ -29,6 +29,23 @@ test "a preview shows each result and what it read, and writes nothing" with sce
     expect failed.int_at("items.size") == 1 and failed.text_at("items.0.record") == ids[3]
     expect failed.text_at("items.0.problem.formula") == "set.due"
     expect failed.text_at("items.0.problem.code") == "blank_value"
+  })
+}
+
+test "edits are paged from the newest, and their rows by status" with scenarios {
+  with_team((ann, mia) => {
+    ids = add_open_tickets(mia, [1, none, 2, none, 3])
+    (a, b, c) = (push_back(ann), push_back(ann), push_back(ann))
+    newest = ann.get("/edits?limit=2")
+    oldest = ann.get("/edits?limit=2&from={newest.text_at("next")}")
+    expect listed(newest, "id") == [c, b]
+    expect listed(oldest, "id") == [a] and oldest.json_at("next") == "null"
+
+    first = ann.get("/edits/{a}/rows?status=ready&limit=2")
+    rest = ann.get("/edits/{a}/rows?status=ready&limit=2&from={first.text_at("next")}")
+    expect listed(first, "record") == [ids[0], ids[2]]
+    expect listed(rest, "record") == [ids[4]] and rest.json_at("next") == "null"
+    expect ann.get("/edits/{a}/rows?status=done").status() == 400
   })
 }
 

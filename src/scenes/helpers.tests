@@ -16,6 +16,11 @@ pub fn is_refused(reply: Reply, status: Int, code: Str) -> Bool {
   reply.status() == status and reply.text_at("error") == code
 }
 
+// What each item of a page has at that path.
+pub fn listed(page: Reply, path: Str) -> List<Text> {
+  List.filled_by(page.int_at("items.size"), at => page.text_at("items.{at}.{path}"))
+}
+
 // Members.
 
 pub fn log_in(name: Str, password: Str) -> Reply {

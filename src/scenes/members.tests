@@ -5,8 +5,8 @@ import server/scenarios { Reply, anonymous, as_user, start }
 import ../access { Role }
 import ../main { with_server }
 import ./helpers {
-  Person, accept, add_person, add_tickets, change_password, crash_and_restart, is_refused, log_in,
-  log_in_admin, push_back, set_role, tickets, with_two_admins,
+  Person, accept, add_open_tickets, add_person, add_tickets, change_password, crash_and_restart,
+  is_refused, log_in, log_in_admin, push_back, reject, set_role, submit, tickets, with_two_admins,
 }
 
 fn join(name: Str) -> Reply {
@@ -21,6 +21,16 @@ fn expect_join_with(character: Char, name: Str) {
   } else {
     expect is_refused(join(name), 400, "bad_name")
   }
+}
+
+test "logging out ends one token for good, and the health check needs none" with scenarios {
+  with_server(() => {
+    (ended, kept) = (log_in_admin(), log_in_admin())
+    expect ended.post("/logout", "").status() == 204
+    if each(false, true) { crash_and_restart() }
+    expect ended.get("/tables").status() == 401 and kept.get("/tables").status() == 200
+    expect anonymous().get("/healthz").status() == 200
+  })
 }
 
 test "a member's role applies from their next request" with scenarios {
@@ -38,6 +48,24 @@ test "a member's role applies from their next request" with scenarios {
     root_id = root.get("/members").text_at("items.0.id")
     expect root.put("/members/{root_id}/role", `{"role":"guest"}`).status() == 403
     expect root.put("/members/nobody/role", `{"role":"analyst"}`).status() == 404
+  })
+}
+
+test "a retry is refused once its sender's role is lowered, and their edit stays theirs"
+    with scenarios {
+  with_server(() => {
+    root = log_in_admin()
+    mia = add_person(root, "mia", :manager)
+    _ = add_open_tickets(mia.client, [1])
+    retrying = mia.client.with_header("idempotency-key", "k")
+    id = push_back(retrying)
+    expect set_role(root, mia.id, :analyst).status() == 204
+
+    again = submit(retrying, "status = 'open'", [("due", "due + priority")])
+    expect is_refused(again, 409, "role_lowered")
+    expect root.get("/edits").int_at("items.size") == 1
+    expect accept(mia.client, id).status() == 403
+    expect reject(mia.client, id).status() == 200
   })
 }
 
@@ -140,6 +168,19 @@ test "a new password ends the old one and every earlier token" with scenarios {
     crash_and_restart()
     expect log_in("root", "a long password").status() == 401
     expect log_in("root", "a new password").status() == 200
+  })
+}
+
+test "an ADMIN_NAME needn't be ASCII, and a new password can be the old one" with scenarios {
+  with_server(() => {
+    start(["ADMIN_NAME=Zoë", "ADMIN_PASSWORD=her password"])
+    zoe = as_user("zoe").with_login(log_in("Zoë", "her password"))
+    expect change_password(zoe, "a wrong password", "short").status() == 400
+
+    changed = change_password(zoe, "her password", "her password")
+    expect changed.status() == 200
+    expect zoe.get("/members").status() == 401
+    expect as_user("zoe").with_login(changed).get("/members").status() == 200
   })
 }
 

@@ -1,7 +1,10 @@
 // Tables, and single records.
 import json
 import server/scenarios
-import ./helpers { add_tickets, change, crash_and_restart, submit, ticket, tickets, with_team }
+import ./helpers {
+  add_open_tickets, add_tickets, change, crash_and_restart, listed, submit, ticket, tickets,
+  with_team,
+}
 
 test "a table is made once, and survives a crash" with scenarios {
   with_team((_, mia) => {
@@ -27,6 +30,22 @@ test "a table needs fields that a formula can name, of known types" with scenari
   })
 }
 
+test "tables are listed by name, up to 1,000 to a page" with scenarios {
+  with_team((ann, mia) => {
+    for name in ["c", "a", "b"] {
+      expect mia.post("/tables", tickets.replace("tickets", name)).status() == 201
+    }
+
+    first = ann.get("/tables?limit=2")
+    rest = ann.get("/tables?limit=2&from={first.text_at("next")}")
+    expect listed(first, "name") == ["a", "b"]
+    expect listed(rest, "name") == ["c"] and rest.json_at("next") == "null"
+    for (limit, status) in [(0, 400), (1_000, 200), (1_001, 400)] {
+      expect ann.get("/tables?limit={limit}").status() == status
+    }
+  })
+}
+
 test "records are added, paged, changed and removed" with scenarios {
   with_team((ann, mia) => {
     ids = add_tickets(mia)
@@ -43,6 +62,20 @@ test "records are added, paged, changed and removed" with scenarios {
     expect ann.delete("/tables/tickets/records/{ids[0]}").status() == 404
     expect change(ann, ids[0], `{}`).status() == 404
     expect ann.get("/tables/orders/records").status() == 404
+  })
+}
+
+test "a record can't be reached through another table" with scenarios {
+  with_team((ann, mia) => {
+    id = add_open_tickets(mia, [1])[0]
+    before = ticket(ann, id)
+    expect mia.post("/tables", tickets.replace("tickets", "u")).status() == 201
+
+    path = "/tables/u/records/{id}"
+    expect ann.get(path).status() == 404
+    expect ann.patch(path, `{"values":{"priority":2}}`).status() == 404
+    expect ann.delete(path).status() == 404
+    expect ticket(ann, id) == before
   })
 }
 

@@ -2,8 +2,8 @@
 import tasks
 import server/scenarios { TestClient }
 import ./helpers {
-  accept, add_open_tickets, add_tickets, change, crash_and_restart, is_refused, linked, push_back,
-  refresh, reject, submit, ticket, undo, values_of, with_team,
+  accept, add_open_tickets, add_tickets, change, crash_and_restart, due_dates, is_refused, linked,
+  listed, push_back, refresh, refresh_failed, reject, submit, ticket, undo, values_of, with_team,
 }
 
 const moved_fields: List<Text> = ["status", "due"]
@@ -170,6 +170,43 @@ test "an edit can be undone once a later edit of its records has been" with scen
     expect values_of(ann, moved_fields) == two_moved
     _ = accept(mia, undo(ann, moving).text_at("id"))
     expect values_of(ann, moved_fields) == all_open
+  })
+}
+
+test "an undo only compares values, so it takes back a later edit of the same value"
+    with scenarios {
+  with_team((ann, mia) => {
+    _ = add_open_tickets(mia, [1])
+    closing = List.filled_by(2, _ => {
+      accept(mia, submit(ann, "true", [("status", "'closed'")]).text_at("id")).text_at("id")
+    })
+
+    _ = accept(mia, undo(ann, closing[0]).text_at("id"))
+    expect values_of(ann, ["status"]) == ["open"]
+    expect ann.get("/edits/{closing[1]}").int_at("rows.written") == 1
+
+    rows = ann.get("/edits/{undo(ann, closing[1]).text_at("id")}/rows")
+    expect listed(rows, "status") == ["failed"]
+      and listed(rows, "problem.code") == ["changed_since"]
+  })
+}
+
+test "a whole job is taken back by following the first edit's links" with scenarios {
+  with_team((ann, mia) => {
+    ids = add_open_tickets(mia, [1, 2, none])
+    first = push_back(ann)
+    _ = change(ann, ids[1], `{"priority":6}`)
+    _ = accept(mia, first)
+    _ = accept(mia, refresh(ann, first).text_at("id"))
+    _ = change(ann, ids[2], `{"priority":3}`)
+    pending = refresh_failed(ann, first).text_at("id")
+    expect due_dates(ann) == ["2027-03-11", "2027-03-16", "2027-03-10"]
+
+    of_set_aside = linked(ann, first, "refreshed_as") else panic("it was refreshed")
+    for id in [first, of_set_aside] { _ = accept(mia, undo(ann, id).text_at("id")) }
+    _ = reject(ann, linked(ann, first, "failed_refreshed_as") else panic("it was refreshed"))
+    expect values_of(ann, ["priority", "due"]) == ["1 2027-03-10", "6 2027-03-10", "3 2027-03-10"]
+    expect is_refused(accept(mia, pending), 409, "already_decided")
   })
 }
 
