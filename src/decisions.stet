@@ -309,7 +309,7 @@ pub fn reject(edit state: State, id: Str, by: Stamp, role: Role) {
 }
 
 // Frees the space that a decided edit takes. What it wrote stays written.
-pub fn forget(edit state: State, id: Str) {
+pub fn delete(edit state: State, id: Str) {
   decided = state.mass_edit(id)
   if decided.status is :pending {
     fail error.conflict("accept or reject the edit first", code: "still_pending")

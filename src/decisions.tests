@@ -189,7 +189,7 @@ fn shown_refreshed_as(state: State, id: Str) -> Text? {
 
 test "an edit whose fresh preview an earlier release rejected can be refreshed" {
   var state = rejected_by_an_earlier_release()
-  if each(false, true) { forget(edit state, "b") }
+  if each(false, true) { delete(edit state, "b") }
   expect shown_refreshed_as(state, "a") is none
   refresh(edit state, "a", "c")
   expect shown_refreshed_as(state, "a") == "c" and state.mass_edit("c").ready == 1

@@ -29,10 +29,10 @@ pub fn add_routes(edit router: http.Router<Text>) {
   })
 }
 
-type Source = Text where it.size <= 4_000, "must have at most 4,000 bytes"
-type Assignments = Map<Text, Source> where not it.is_empty(), "must set at least one field"
+type FormulaText = Text where it.size <= 4_000, "must have at most 4,000 bytes"
+type Assignments = Map<Text, FormulaText> where not it.is_empty(), "must set at least one field"
 
-data NewEdit { table_name: Text, filter: Source, set: Assignments }
+data NewEdit { table_name: Text, filter: FormulaText, set: Assignments }
 NewEdit is Json { table_name as "table" }
 
 fn submit(analyst: Analyst, request: Request, new: NewEdit) -> Response {
@@ -107,7 +107,7 @@ fn reject(analyst: Analyst, request: Request, id: Str) -> Response {
 fn delete(manager: Manager, request: Request, id: Str) -> Response {
   database.write(request, manager.caller, (state, tx) => {
     access.check_manager(tx)
-    decisions.forget(edit state, id)
+    decisions.delete(edit state, id)
     http.empty(204)
   })
 }

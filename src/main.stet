@@ -12,7 +12,7 @@ import server/saved_state
 import ./access { Role }
 import ./accounts
 import ./edits
-import ./failures
+import ./field_errors
 import ./records
 import ./state { database }
 import ./tables
@@ -45,7 +45,7 @@ fn main() {
         port,
         http_config,
         sign_in,
-        failures.respond,
+        field_errors.respond,
         add_routes,
         store: database.upkeep(),
       )

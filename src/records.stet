@@ -5,7 +5,7 @@ import server/http { Created, Reply, Request, Response }
 import server/saved_state { Tx }
 import server/verbs { Verbs }
 import ./access { Analyst }
-import ./failures
+import ./field_errors
 import ./paging { Wanted }
 import ./schema { Cell, Record, Schema }
 import ./state { State, database }
@@ -39,10 +39,10 @@ fn read_cells(schema: Schema, sent: SentValues, path: Str) -> List<Cell> {
   }
 
   sent.map((name, raw) => {
-    column = schema.column(name) else fail failures.bad_field("{path}.{name}", "isn't a field")
+    column = schema.column(name) else fail field_errors.bad_field("{path}.{name}", "isn't a field")
     kind = schema.fields[column].kind
     held = Value.from_json(raw, kind)
-      else fail failures.bad_field("{path}.{name}", "must be null or {value.describe(kind)}")
+      else fail field_errors.bad_field("{path}.{name}", "must be null or {value.describe(kind)}")
     Cell { column, value: held }
   })
 }

@@ -140,7 +140,7 @@ fn Family.take_step(edit self, step: Step) {
 
       // Deleting the last edit that has rows waiting would usually end the history.
       if number < 32 or @waiting().all(rows => rows.earlier_id != id) {
-        decisions.forget(edit @state, id)
+        decisions.delete(edit @state, id)
       }
     }
   }

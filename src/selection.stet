@@ -1,7 +1,7 @@
 // Checks a recipe's formulas and previews them on a table's records, or previews an edit's undo.
 import error
 import time { Date }
-import ./failures
+import ./field_errors
 import ./formula { Formula }
 import ./mass_edit { Recipe, Unwritten }
 import ./parser { Scope }
@@ -321,11 +321,11 @@ fn compile(state: State, recipe: Recipe, today: Date) -> Program {
   claim if succeeds { is_compiled(result, state, recipe, today) }
 
   schema =
-    state.tables.get(recipe.table_name) else fail failures.bad_field("table", "isn't a table")
+    state.tables.get(recipe.table_name) else fail field_errors.bad_field("table", "isn't a table")
   scope = Scope { schema, today }
   filter = read_formula("filter", recipe.filter, scope, :boolean)
   assignments = recipe.assignments.map(((name, source)) => {
-    column = schema.column(name) else fail failures.bad_field("set.{name}", "isn't a field")
+    column = schema.column(name) else fail field_errors.bad_field("set.{name}", "isn't a field")
     kind = schema.fields[column].kind
     Assignment { column, formula: read_formula("set.{name}", source, scope, kind) }
   })
@@ -336,6 +336,6 @@ fn compile(state: State, recipe: Recipe, today: Date) -> Program {
 // `path` says where the formula is in the request.
 fn read_formula(path: Str, source: Str, scope: Scope, wanted: Kind) -> Formula {
   parser.parse(source, scope, wanted) catch e {
-    fail failures.bad_field(path, "{e.message}, at line {e.line}, column {e.column}")
+    fail field_errors.bad_field(path, "{e.message}, at line {e.line}, column {e.column}")
   }
 }

@@ -85,7 +85,7 @@ fn Trial.take_step(edit self, step: Step) {
     :delete(number) => {
       // Deleting the edit itself soon ends the history, so it's rare.
       id = if number == 7 { "e" } else { @undos.get(number % 4) else return }
-      if @state.edits.has(id) and @pending != id { decisions.forget(edit @state, id) }
+      if @state.edits.has(id) and @pending != id { decisions.delete(edit @state, id) }
     }
   }
 }

@@ -38,7 +38,7 @@ type Step =
   | refresh
   | refresh_failed
   | undo
-  | forget
+  | delete
   | crash
   | next_day
 
@@ -92,7 +92,7 @@ fn History.take_step(edit self, step: Step) {
       rows = formulas.preview(@records[name], time.date(Clock.now()))
       @edits.push((name, ModelEdit { id, formulas, rows }))
     }
-    :accept | :reject | :refresh | :refresh_failed | :undo | :forget => if @edit_for(step)
+    :accept | :reject | :refresh | :refresh_failed | :undo | :delete => if @edit_for(step)
         is some(at) {
       @act_on(at, step)
     }
@@ -123,7 +123,7 @@ fn refusal_of(step: Step, target: ModelEdit) -> Text? {
     :refresh_failed if target.status != "accepted" => "nothing_failed"
     :refresh_failed if target.ids_with("failed").is_empty() => "nothing_failed"
     :refresh_failed if target.failed_refreshed_as is not none => "already_refreshed"
-    :forget if target.status == "pending" => "still_pending"
+    :delete if target.status == "pending" => "still_pending"
     else => none
   }
 }
@@ -131,7 +131,7 @@ fn refusal_of(step: Step, target: ModelEdit) -> Text? {
 fn History.act_on(edit self, at: Size, step: Step) {
   (name, target) = copy @edits[at]
   path = "/edits/{target.id}"
-  reply = if step is :forget {
+  reply = if step is :delete {
     @write("DELETE", path)
   } else {
     @write("POST", "{path}/{step.name.replace("_", "-")}")
@@ -264,10 +264,10 @@ fn History.retry_every_write(self) {
   @compare_records_and_counts()
 }
 
-fn History.forget_every_edit(edit self) {
+fn History.delete_every_edit(edit self) {
   for at in reverse 0..@edits.size {
     if @edits[at].1.status == "pending" { @act_on(at, :reject) }
-    @act_on(at, :forget)
+    @act_on(at, :delete)
     @compare_records_and_counts()
   }
 }
@@ -290,7 +290,7 @@ test "any history of requests agrees with a plain model" (seed: u64) with scenar
       if done % 10 == 0 { history.compare_rows() }
     }
 
-    history.forget_every_edit()
+    history.delete_every_edit()
     history.retry_every_write()
   })
 }
