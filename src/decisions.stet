@@ -2,7 +2,7 @@
 import error
 import ./access { Role }
 import ./formula { meaning }
-import ./mass_edit { MassEdit, Source, Stamp, Undo, Unwritten }
+import ./mass_edit { MassEdit, Origin, Stamp, Undo, Unwritten }
 import ./plan { Preview, Program, is_result_of }
 import ./schema { Column, Record }
 import ./selection { Refresh, Selection }
@@ -14,7 +14,7 @@ pub fn submit(edit state: State, id: Str, selected: Selection, by: Stamp) {
   claim if succeeds {
     state.edits.row(id) is some(saved)
       and saved.status is :pending
-      and saved.source == :formulas(selected.recipe)
+      and saved.origin == :formulas(selected.recipe)
       and saved.refresh_of == selected.refresh?.earlier_id
       and saved.ready == selected.rows.values().count(preview => preview is :ready(_))
       and saved.failed == selected.rows.values().count(preview => preview is :failed(_))
@@ -79,7 +79,7 @@ pub fn submit_undo(edit state: State, id: Str, original_id: Str, by: Stamp) {
 
 // This doesn't look at the records, so nothing that happens to them can stop an undo.
 spec fn may_undo(state: State, id: Text) -> Bool {
-  state.edits.row(id) is some(MassEdit { source: :formulas(_), status: :accepted(_), .. })
+  state.edits.row(id) is some(MassEdit { origin: :formulas(_), status: :accepted(_), .. })
     and state.pending_undo_of(id) is none
     and any record_id: Text { state.has_written(id, record_id) }
 }
@@ -87,7 +87,7 @@ spec fn may_undo(state: State, id: Text) -> Bool {
 fn add_pending(
   edit state: State,
   id: Str,
-  source: Source,
+  origin: Origin,
   rows: Map<Text, Preview>,
   by: Stamp,
   refresh_of: Text? = none,
@@ -112,7 +112,7 @@ fn add_pending(
 
   ready = rows.count((_, preview) => preview is :ready(_))
   state.edits.insert(id, MassEdit {
-    source,
+    origin,
     submitted: by,
     ready,
     failed: rows.size - ready,
@@ -138,8 +138,8 @@ fn set_latest_refresh(edit state: State, id: Str, kind: Unwritten, fresh_id: Tex
   earlier = state.mass_edit(id)
   if earlier.status is not :accepted(_) { panic("only an accepted edit is refreshed") }
   state.edits.put(id, match kind {
-    :set_aside => MassEdit { ..earlier, refreshed_as: fresh_id }
-    :failed => MassEdit { ..earlier, failed_refreshed_as: fresh_id }
+    :set_aside => MassEdit { ..earlier, latest_set_aside_refresh: fresh_id }
+    :failed => MassEdit { ..earlier, latest_failed_refresh: fresh_id }
   })
 }
 
@@ -213,7 +213,7 @@ pub fn accept(edit state: State, id: Str, by: Stamp) {
 
 // Whether `id` is an undo of that stored edit, and accepting it now would write this record.
 spec fn undoes(state: State, id: Text, original_id: Text, record_id: Text) -> Bool {
-  state.edits.row(id)?.source is some(:undo(undo))
+  state.edits.row(id)?.origin is some(:undo(undo))
     and undo.original_id == original_id
     and state.edits.row(original_id) is not none
     and state.previews.row((id, record_id)) is some(:ready(plan))

@@ -166,13 +166,18 @@ fn rejected_by_an_earlier_release() -> State {
   state.records.insert(("t", "0"), record_of([0, 1, 2]))
 
   pending = MassEdit {
-    source: :formulas(Example.swap.recipe()),
+    origin: :formulas(Example.swap.recipe()),
     submitted: stamp,
     ready: 1,
     failed: 0,
   }
 
-  state.edits.insert("a", MassEdit { ..pending, status: :accepted(stamp), refreshed_as: "b" })
+  state.edits.insert("a", MassEdit {
+    ..pending,
+    status: :accepted(stamp),
+    latest_set_aside_refresh: "b",
+  })
+
   state.conflicts.insert(("a", "0"), :changed([1]))
   state.edits.insert("b", MassEdit { ..pending, status: :rejected(stamp), refresh_of: "a" })
   state

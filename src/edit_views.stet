@@ -53,7 +53,7 @@ pub fn of_edit(state: State, id: Str) -> EditView {
     }
   }
 
-  (filter, set): (Text?, Map<Text, Text>?) = match mass_edit.source {
+  (filter, set): (Text?, Map<Text, Text>?) = match mass_edit.origin {
     :formulas(recipe) => (recipe.filter, Map.of_pairs(recipe.assignments))
     :undo(_) => (none, none)
   }

@@ -65,7 +65,7 @@ pub fn of_table(
 pub fn of_set_aside(state: State, id: Str, today: Date) -> Selection {
   claim if succeeds {
     state.edits.row(id) is some(earlier)
-      and earlier.source is :formulas(recipe)
+      and earlier.origin is :formulas(recipe)
       and result.is_for(state, recipe, today)
       and result.refresh == Refresh { earlier_id: id, kind: :set_aside }
   }
@@ -85,7 +85,7 @@ pub fn of_set_aside(state: State, id: Str, today: Date) -> Selection {
     fails error.Error { status: 409, .. }
   }
 
-  claim if state.edits.row(id)?.source is some(:undo(_)) { fails error.Error { status: 409, .. } }
+  claim if state.edits.row(id)?.origin is some(:undo(_)) { fails error.Error { status: 409, .. } }
 
   recipe = state.recipe_of(id)
   state.check_not_refreshed(id, :set_aside)
@@ -101,7 +101,7 @@ pub fn of_set_aside(state: State, id: Str, today: Date) -> Selection {
 pub fn of_failed(state: State, id: Str, today: Date) -> Selection {
   claim if succeeds {
     state.edits.row(id) is some(earlier)
-      and earlier.source is :formulas(recipe)
+      and earlier.origin is :formulas(recipe)
       and result.is_for(state, recipe, today)
       and result.refresh == Refresh { earlier_id: id, kind: :failed }
   }

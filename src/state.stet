@@ -40,7 +40,7 @@ pub fn State.mass_edit(self, id: Str) -> MassEdit {
 
 // Fails for an undo, which has no recipe, and can't be refreshed or undone.
 pub fn State.recipe_of(self, id: Str) -> Recipe {
-  :formulas(recipe) = @mass_edit(id).source
+  :formulas(recipe) = @mass_edit(id).origin
     else fail error.conflict("an undo can't be undone or refreshed", code: "is_undo")
   recipe
 }
@@ -165,8 +165,8 @@ pub State is saved_state.Stored {
 
     // Only guarded, since the rows were picked from an earlier snapshot.
     only_failed_rows = edits.all_changes(before.edits, (id, old_edit, new_edit) => {
-      fresh_id = new_edit?.failed_refreshed_as else return true
-      old_edit?.failed_refreshed_as == fresh_id or adds_only_failed_rows(before, after, id)
+      fresh_id = new_edit?.latest_failed_refresh else return true
+      old_edit?.latest_failed_refresh == fresh_id or adds_only_failed_rows(before, after, id)
     })
 
     tx.guard_rule("a fresh preview of failed rows has only records that failed", only_failed_rows)
@@ -197,7 +197,7 @@ pub State is saved_state.Stored {
     proved require kept_one_pending_undo
 
     undo_reverses = edits.all_changes(before.edits, (id, old_edit, new_edit) => {
-      (none, some(MassEdit { source: :undo(undo), .. })) = (old_edit, new_edit) else return true
+      (none, some(MassEdit { origin: :undo(undo), .. })) = (old_edit, new_edit) else return true
       reverses_written_rows(before, after, id, undo)
     })
 
@@ -294,8 +294,8 @@ fn is_next_step(was: MassEdit, new: MassEdit) -> Bool {
   match was.status {
     :pending => new == MassEdit { ..was, status: new.status }
     :accepted(_) => {
-      MassEdit { refreshed_as, failed_refreshed_as, latest_undo, .. } = new
-      new == MassEdit { ..was, refreshed_as, failed_refreshed_as, latest_undo }
+      MassEdit { latest_set_aside_refresh, latest_failed_refresh, latest_undo, .. } = new
+      new == MassEdit { ..was, latest_set_aside_refresh, latest_failed_refresh, latest_undo }
     }
     :rejected(_) => false
   }
@@ -327,7 +327,7 @@ fn is_new_undo(before: State, after: State, id: Str, undo_id: Str) -> Bool {
 // This doesn't call `written_plan` or `Plan.preview_undo`, so their mistakes can't be repeated
 // here.
 fn reverses_written_rows(before: State, after: State, id: Str, undo: Undo) -> Bool {
-  some(MassEdit { source: :formulas(recipe), status: :accepted(_), .. }) =
+  some(MassEdit { origin: :formulas(recipe), status: :accepted(_), .. }) =
     before.edits.get(undo.original_id) else return false
   recipe.table_name == undo.table_name
     and after.previews.all_changes(before.previews, ((owner_id, record_id), _, new_row) => {

@@ -12,7 +12,7 @@ const counters = Schema { fields: [Field { name: "n", kind: :number }] }
 fn counter(n: Number) -> Record { Record { values: [:number(n)] } }
 
 const recipe = Recipe { table_name: "t", filter: "true", assignments: [("n", "n * 2")] }
-const doubling = MassEdit { source: :formulas(recipe), submitted: stamp, ready: 1, failed: 0 }
+const doubling = MassEdit { origin: :formulas(recipe), submitted: stamp, ready: 1, failed: 0 }
 
 // The preview of a record that goes from 1 to `n`.
 fn one_to(n: Number) -> Preview {
@@ -136,7 +136,7 @@ test "a rejected edit stays rejected, and a pending one can't be deleted" {
 
 test "an edit can't be rewritten, reopened or made as already accepted" {
   rule = "an edit is decided once, as it was submitted"
-  rewritten = MassEdit { ..doubling, source: :formulas(Recipe { ..recipe, filter: "false" }) }
+  rewritten = MassEdit { ..doubling, origin: :formulas(Recipe { ..recipe, filter: "false" }) }
   expect refusal(:admin, example(), state => state.edits.put("e", rewritten)) == rule
   expect refusal(:admin, State {}, state => mark_accepted(edit state)) == rule
 
@@ -147,8 +147,8 @@ test "an edit can't be rewritten, reopened or made as already accepted" {
 
 fn link(edit state: State, id: Str, kind: Unwritten, fresh_id: Text?) {
   state.edits.put(id, match kind {
-    :set_aside => MassEdit { ..state.mass_edit(id), refreshed_as: fresh_id }
-    :failed => MassEdit { ..state.mass_edit(id), failed_refreshed_as: fresh_id }
+    :set_aside => MassEdit { ..state.mass_edit(id), latest_set_aside_refresh: fresh_id }
+    :failed => MassEdit { ..state.mass_edit(id), latest_failed_refresh: fresh_id }
   })
 }
 
@@ -244,7 +244,7 @@ test "a row is set aside only as its edit is accepted, and stays so" {
   expect refusal(:admin, accepted, state => state.conflicts.remove(("e", "a"))) == rule
 }
 
-const undoing = MassEdit { ..doubling, source: :undo(Undo { table_name: "t", original_id: "e" }) }
+const undoing = MassEdit { ..doubling, origin: :undo(Undo { table_name: "t", original_id: "e" }) }
 
 // The preview of an undo, for a record that goes from 2 to `n`.
 fn two_to(n: Number) -> Preview {
@@ -351,7 +351,7 @@ fn Paperwork.apply(self, edit state: State) {
     :undo => {
       state.edits.put("u", MassEdit {
         ..undoing,
-        source: :undo(Undo { table_name: "t", original_id: "done" }),
+        origin: :undo(Undo { table_name: "t", original_id: "done" }),
       })
 
       state.edits.put("done", MassEdit { ..state.mass_edit("done"), latest_undo: "u" })
