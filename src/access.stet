@@ -4,11 +4,16 @@ import server/http
 import server/saved_state { Tx }
 import server/verbs
 
-// Each role includes those above it. Someone who has just joined is a guest, and can see nothing.
+// These have names since `Analyst` and `Manager` need them too, and a type can't read a table.
+const analyst_rank = 1
+const manager_rank = 2
+
+// A role may do all that those of lower rank may. Someone who has just joined is a guest, and can
+// see nothing.
 pub table Role | rank: Int {
   guest        | 0
-  analyst      | 1
-  manager      | 2
+  analyst      | analyst_rank
+  manager      | manager_rank
   admin        | 3
 }
 
@@ -30,6 +35,6 @@ pub fn may_reject(role: Role, member_id: Str, submitter_id: Str) -> Bool {
 }
 
 // A handler takes one of these to say who may call it.
-pub type Analyst = verbs.HasRole<Text, 1>
-pub type Manager = verbs.HasRole<Text, 2>
+pub type Analyst = verbs.HasRole<Text, analyst_rank>
+pub type Manager = verbs.HasRole<Text, manager_rank>
 pub type Admin = http.Staff<Text>
