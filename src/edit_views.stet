@@ -1,23 +1,14 @@
 // How an edit and its rows are shown to clients.
 import json { Json }
-import ./mass_edit { MassEdit, Stamp, Status }
+import ./mass_edit { Stamp }
 import ./plan { Conflict, Failure, Plan, Preview }
+import ./row_status { Counts, RowStatus }
 import ./schema { Cell, Column, Schema }
 import ./state { State }
 
 data StampView is Json { by: Text, at: Moment }
 
 fn stamp_view(stamp: Stamp) -> StampView { StampView { by: stamp.name, at: stamp.at } }
-
-// The number of rows with each status.
-data Counts is Json {
-  ready: Int = 0,
-  failed: Int,
-  written: Int = 0,
-  set_aside: Int = 0,
-  discarded: Int = 0,
-  undone: Int = 0,
-}
 
 type EditStatus = pending | accepted | rejected
 
@@ -41,16 +32,10 @@ pub EditView is Json { table_name as "table" }
 
 pub fn of_edit(state: State, id: Str) -> EditView {
   mass_edit = state.mass_edit(id)
-  MassEdit { ready, failed, .. } = mass_edit
-  (status, decided, rows): (EditStatus, StampView?, Counts) = match mass_edit.status {
-    :pending => (:pending, none, Counts { ready, failed })
-    :rejected(by) => (:rejected, stamp_view(by), Counts { failed, discarded: ready })
-    :accepted(by) => {
-      set_aside = state.conflicts.count_under(id)
-      undone = state.undone.count_under(id)
-      written = ready - set_aside - undone
-      (:accepted, stamp_view(by), Counts { failed, written, set_aside, undone })
-    }
+  (status, decided): (EditStatus, StampView?) = match mass_edit.status {
+    :pending => (:pending, none)
+    :rejected(by) => (:rejected, stamp_view(by))
+    :accepted(by) => (:accepted, stamp_view(by))
   }
 
   (filter, set): (Text?, Map<Text, Text>?) = match mass_edit.origin {
@@ -64,7 +49,7 @@ pub fn of_edit(state: State, id: Str) -> EditView {
     table_name: mass_edit.table_name(),
     filter,
     set,
-    rows,
+    rows: row_status.count_rows(state, id, mass_edit),
     submitted: stamp_view(mass_edit.submitted),
     decided,
     refresh_of: mass_edit.refresh_of,
@@ -72,24 +57,6 @@ pub fn of_edit(state: State, id: Str) -> EditView {
     failed_refreshed_as: some(state.fresh_preview_of(id, :failed)),
     undo_of: mass_edit.undo_of(),
     pending_undo: some(state.pending_undo_of(id)),
-  }
-}
-
-pub type RowStatus = ready | failed | written | set_aside | discarded | undone
-
-pub fn row_status(
-  status: Status,
-  preview: Preview,
-  conflict: Conflict?,
-  is_undone: Bool,
-) -> RowStatus {
-  if preview is not :ready(_) { return :failed }
-
-  match status {
-    :pending => :ready
-    :rejected(_) => :discarded
-    :accepted(_) if is_undone => :undone
-    :accepted(_) => if conflict is none { :written } else { :set_aside }
   }
 }
 

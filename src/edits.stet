@@ -8,9 +8,10 @@ import server/saved_state { Tx }
 import server/verbs { Verbs }
 import ./access { Analyst, Manager, Role }
 import ./decisions
-import ./edit_views { EditView, RowStatus }
+import ./edit_views { EditView }
 import ./mass_edit { Recipe, Stamp }
 import ./paging { PageSize, Wanted }
+import ./row_status { RowStatus }
 import ./selection { Selection }
 import ./state { State, database }
 
@@ -134,12 +135,11 @@ fn list_rows(_: Analyst, request: Request, id: Str, wanted: WantedRows) -> Respo
   paging.respond(database.read(request, state => {
     found = state.mass_edit(id)
     schema = state.schema(found.table_name())
-    state.previews.all().under(id).page(wanted.from, wanted.limit, ((_, record_id), preview) => {
-      conflict = state.conflicts.get((id, record_id))
-      is_undone = state.undone.has((id, record_id))
-      status = edit_views.row_status(found.status, preview, conflict, is_undone)
+    state.previews.all().under(id).page(wanted.from, wanted.limit, (key, preview) => {
+      status = row_status.of_row(state, found, key, preview)
       if wanted.status is some(only) and only != status { return none }
-      edit_views.of_row(schema, record_id, status, preview, conflict)
+      conflict = if status is :set_aside { state.conflicts.get(key) } else { none }
+      edit_views.of_row(schema, key.1, status, preview, conflict)
     })
   }))
 }

@@ -6,6 +6,7 @@ import ./formula { Formula }
 import ./mass_edit { Recipe, Unwritten }
 import ./parser { Scope }
 import ./plan { Assignment, Preview, Program }
+import ./row_status
 import ./schema { Cell, Record }
 import ./state { State }
 import ./value { Kind, Value }
@@ -195,20 +196,22 @@ pub fn of_written(state: State, id: Str, limits: Limits = Limits {}) -> Map<Text
 
   original = state.mass_edit(id)
   var rows = Map<Text, Preview>(), bytes = 0, has_room = true
-  if original.status is not :accepted(_) { return rows }
+  if original.status is not :accepted(_) { return rows }  // This only saves visiting each row.
 
   table_name = original.table_name()
-  keys = state.previews.keys_in(:under(id))
-  for done, (_, record_id) in keys {
+  for row in state.previews.all().under(id) {
     invariant every each: Text {
-      if keys[..done].has((id, each)) {
-        is_undo_row(state, id, each, rows.get(each), has_room)
-      } else {
+      if _rest.rows_left().has((id, each)) {
         not rows.has(each)
+      } else {
+        is_undo_row(state, id, each, rows.get(each), has_room)
       }
     }
 
-    plan = state.written_plan(id, record_id) else continue
+    (key, written) = (row.key(), row.value())
+    if row_status.of_row(state, original, key, written) is not :written { continue }
+    :ready(plan) = written else panic("only a row that was ready is written")
+    record_id = key.1
 
     // The records may have grown to gigabytes in all, so they aren't copied.
     preview = state.records.read(

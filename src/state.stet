@@ -66,13 +66,6 @@ pub fn State.pending_undo_of(self, id: Str) -> Text? {
   if @edits.get(latest_id)?.status is some(:pending) { latest_id } else { none }
 }
 
-// What an accepted edit wrote to this record, or none if its row isn't `written`.
-pub fn State.written_plan(self, id: Str, record_id: Str) -> Plan? {
-  key = (id, record_id)
-  if @conflicts.has(key) or @undone.has(key) { return none }
-  if @previews.get(key) is some(:ready(plan)) { plan } else { none }
-}
-
 // Whether an accepted edit's row for this record is `written`.
 pub spec fn State.has_written(self, id: Text, record_id: Text) -> Bool {
   key = (id, record_id)
@@ -324,7 +317,7 @@ fn is_new_undo(before: State, after: State, id: Str, undo_id: Str) -> Bool {
     and after.edits.get(undo_id)?.undo_of() == id
 }
 
-// This doesn't call `written_plan` or `Plan.preview_undo`, so their mistakes can't be repeated
+// This doesn't call `row_status.of_row` or `Plan.preview_undo`, so their mistakes can't be repeated
 // here.
 fn reverses_written_rows(before: State, after: State, id: Str, undo: Undo) -> Bool {
   some(MassEdit { origin: :formulas(recipe), status: :accepted(_), .. }) =
