@@ -1,19 +1,16 @@
-// Checks a recipe's formulas and previews them on a table's records, or previews an edit's undo.
+// Previews a recipe's formulas on a table's records, or previews an edit's undo.
 import error
 import time { Date }
-import ./field_errors
-import ./formula { Formula }
+import ./compiler
 import ./mass_edit { Recipe, Unwritten }
-import ./parser { Scope }
-import ./plan { Assignment, Preview, Program }
+import ./plan { Preview, Program }
 import ./row_status
-import ./schema { Cell, Record }
+import ./schema { Record }
+import ./sizes
 import ./state { State }
-import ./value { Kind, Value }
 
 // An edit is previewed in one change to the store and accepted in another, so it has to fit in one.
-// The bytes are half of what a change may write, which leaves room for records to grow in between.
-pub data Limits { rows: Size = 20_000, bytes: Size = 32 << 20 }
+pub data Limits { rows: Size = 20_000, bytes: Size = sizes.max_edit_bytes }
 
 // Which rows of which edit a fresh preview is made from.
 pub data Refresh { earlier_id: Text, kind: Unwritten }
@@ -45,7 +42,7 @@ pub fn of_table(
     }
   }
 
-  var selection = Selection { recipe, program: compile(state, recipe, today), limits }
+  var selection = Selection { recipe, program: compiler.compile(state, recipe, today), limits }
   for row in state.records.all().under(recipe.table_name) {
     invariant every id: Text {
       if _rest.rows_left().has((recipe.table_name, id)) {
@@ -161,7 +158,7 @@ fn of_rows(
     }
   }
 
-  program = compile(state, recipe, today)
+  program = compiler.compile(state, recipe, today)
   var selection = Selection { recipe, program, refresh, limits: Limits {} }
   for done, (_, record_id) in keys {
     invariant every each: Text {
@@ -218,7 +215,7 @@ pub fn of_written(state: State, id: Str, limits: Limits = Limits {}) -> Map<Text
       (table_name, record_id),
       record => plan.preview_undo(record, has_room),
     ) else :blocked(:record_deleted)
-    bytes += preview_bytes(preview)
+    bytes += sizes.of_preview(preview)
     rows[record_id] = preview
     if has_room and bytes > limits.bytes {
       has_room = false
@@ -264,28 +261,13 @@ pub spec fn Selection.is_right_about(self, id: Text, stored: Record?) -> Bool {
     and @rows.get(id) == @program.preview(record)
 }
 
-// Whether its program is this recipe's own formulas, each assigned to the field that it names.
 spec fn Selection.is_for(self, state: State, recipe: Recipe, today: Date) -> Bool {
-  @recipe == recipe and is_compiled(@program, state, recipe, today)
-}
-
-spec fn is_compiled(program: Program, state: State, recipe: Recipe, today: Date) -> Bool {
-  scope = Scope { schema: program.schema, today }
-  state.tables.row(recipe.table_name) == program.schema
-    and parser.parse(recipe.filter, scope, :boolean) returns filter
-    and filter == program.filter
-    and program.assignments.size == recipe.assignments.size
-    and every at, (name, source) in recipe.assignments {
-      program.schema.fields.get(program.assignments[at].column) is some(field)
-        and field.name == name
-        and parser.parse(source, scope, field.kind) returns formula
-        and formula == program.assignments[at].formula
-    }
+  @recipe == recipe and compiler.is_compiled(@program, state, recipe, today)
 }
 
 fn Selection.consider(edit self, id: Str, record: Record) {
   preview = @program.preview(record) else return
-  @bytes += record.values.sum(value => value_bytes(value)) + preview_bytes(preview)
+  @bytes += sizes.of_record(record) + sizes.of_preview(preview)
   if @rows.size == @limits.rows or @bytes > @limits.bytes { fail too_large(@rows) }
 
   @rows[id] = preview
@@ -300,45 +282,4 @@ fn too_large(rows: Map<Text, Preview>) -> error.Error {
     "it's too large for one edit, which was full at {ready} ready and {failed} failed rows",
     code: "too_large",
   )
-}
-
-// These are a little over what the store writes.
-fn preview_bytes(preview: Preview) -> Int {
-  256 + match preview {
-    :ready(plan) => cell_bytes(plan.seen)
-      + 8 * plan.filter_reads.size
-      + plan.writes.sum(write => 16 + value_bytes(write.value) + 8 * write.reads.size)
-    :failed(failure) => cell_bytes(failure.seen)
-    :blocked(:changed_since(cells)) => cell_bytes(cells)
-    :blocked(:record_deleted) => 0
-  }
-}
-
-fn cell_bytes(cells: [Cell]) -> Int { cells.sum(cell => 8 + value_bytes(cell.value)) }
-
-fn value_bytes(value: Value) -> Int {
-  if value is :text(text) { 16 + text.size } else { 16 }
-}
-
-fn compile(state: State, recipe: Recipe, today: Date) -> Program {
-  claim if succeeds { is_compiled(result, state, recipe, today) }
-
-  schema =
-    state.tables.get(recipe.table_name) else fail field_errors.bad_field("table", "isn't a table")
-  scope = Scope { schema, today }
-  filter = read_formula("filter", recipe.filter, scope, :boolean)
-  assignments = recipe.assignments.map(((name, source)) => {
-    column = schema.column(name) else fail field_errors.bad_field("set.{name}", "isn't a field")
-    kind = schema.fields[column].kind
-    Assignment { column, formula: read_formula("set.{name}", source, scope, kind) }
-  })
-
-  Program(schema, filter, assignments)
-}
-
-// `path` says where the formula is in the request.
-fn read_formula(path: Str, source: Str, scope: Scope, wanted: Kind) -> Formula {
-  parser.parse(source, scope, wanted) catch e {
-    fail field_errors.bad_field(path, "{e.message}, at line {e.line}, column {e.column}")
-  }
 }

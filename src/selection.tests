@@ -1,6 +1,7 @@
 import ./decisions
 import ./samples { stamp, today }
-import ./schema { Field, Schema }
+import ./schema { Cell, Field, Schema }
+import ./value { Value }
 
 // Three notes of 1,000 bytes, and a short one.
 fn notes() -> State {
@@ -99,11 +100,11 @@ test "whatever becomes of the records, an undo lists their changes exactly if it
     }
   }
 
-  needed = full.values().sum(preview => preview_bytes(preview))
+  needed = full.values().sum(preview => sizes.of_preview(preview))
   expect of_written(state, "e", Limits { bytes: needed }) == full
   for bytes in [needed - 1, needed / 2, 0] {
     expect of_written(state, "e", Limits { bytes }) == bare
   }
 
-  expect bare.values().sum(preview => preview_bytes(preview)) <= limits.bytes
+  expect bare.values().sum(preview => sizes.of_preview(preview)) <= limits.bytes
 }
