@@ -7,6 +7,7 @@ import ./plan { Preview, Program, is_result_of }
 import ./schema { Column, Record }
 import ./selection { Refresh, Selection }
 import ./state { State }
+import ./undo_preview
 
 // Saves a preview as a pending edit, under a new id.
 pub fn submit(edit state: State, id: Str, selected: Selection, by: Stamp) {
@@ -50,7 +51,7 @@ pub fn submit_undo(edit state: State, id: Str, original_id: Str, by: Stamp) {
   claim if succeeds {
     any lists_changes: Bool {
       every record_id: Text {
-        selection.is_undo_row(
+        undo_preview.is_undo_row(
           old state,
           original_id,
           record_id,
@@ -68,7 +69,7 @@ pub fn submit_undo(edit state: State, id: Str, original_id: Str, by: Stamp) {
     fail error.conflict("the edit already has a pending undo", code: "undo_pending")
   }
 
-  rows = selection.of_written(state, original_id)
+  rows = undo_preview.of_edit(state, original_id)
   if rows.is_empty() {
     fail error.conflict("the edit has no written rows", code: "nothing_to_undo")
   }

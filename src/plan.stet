@@ -1,5 +1,4 @@
-// What a mass edit does to one record: the preview, later whether that preview still stands, and
-// how to take it back.
+// What a mass edit does to one record: the preview, and later whether that preview still stands.
 import ./formula { Formula, agree_on, is_typed, looks_at, meaning }
 import ./operations { Problem }
 import ./schema { Cell, Column, Record, Schema }
@@ -146,63 +145,6 @@ pub fn Plan.settle(self, current: Record?) -> Outcome {
   })))
 }
 
-// Previews the undo of a plan that was written, for the record as it is now.
-pub fn Plan.preview_undo(self, record: Record, lists_changes: Bool = true) -> Preview {
-  claim @is_undone_by(result, record, lists_changes)
-
-  changed = @writes.filter(write => record.values[write.column] != write.value)
-  if not changed.is_empty() {
-    if not lists_changes { return :blocked(:changed_since([])) }
-    return :blocked(:changed_since(record.cells(changed.map(write => write.column))))
-  }
-
-  writes =
-    @writes.map(Write { column, .. } => Write { column, value: @replaced(column), reads: [] })
-  seen = @writes.map(write => Cell { column: write.column, value: write.value })
-  :ready(Plan { filter_reads: [], writes, seen })
-}
-
-// A plan is only written to a record that has the values it saw, so this is what was overwritten.
-fn Plan.replaced(self, column: Column) -> Value {
-  cell = @seen.first_where(each => each.column == column)
-    else panic("a plan has seen each field that it writes")
-  cell.value
-}
-
-// Whether this is the right row for the plan's undo, given the record as it is now.
-pub spec fn Plan.is_undone_by(self, row: Preview, current: Record?, lists_changes: Bool) -> Bool {
-  record = current else return row is :blocked(:record_deleted)
-  if every write in @writes { record.values.get(write.column) == write.value } {
-    row is :ready(undo) and undo.reverses(self)
-  } else if not lists_changes {
-    row is :blocked(:changed_since(cells)) and cells.is_empty()
-  } else {
-    row is :blocked(:changed_since(cells))
-      and (every cell in cells { record.values.get(cell.column) == cell.value })
-      and every column: Column {
-        (any cell in cells { cell.column == column }) == any write in @writes {
-          write.column == column and record.values.get(column) != write.value
-        }
-      }
-  }
-}
-
-// Whether it watches just what the original wrote, and sets those fields to what the original saw.
-pub spec fn Plan.reverses(self, original: Plan) -> Bool {
-  @filter_reads.is_empty()
-    and @writes.size == original.writes.size
-    and @seen.size == original.writes.size
-    and every at in 0..original.writes.size {
-      @seen[at].column == original.writes[at].column
-        and @seen[at].value == original.writes[at].value
-        and @writes[at].column == original.writes[at].column
-        and @writes[at].reads.is_empty()
-        and any cell in original.seen {
-          cell.column == @writes[at].column and cell.value == @writes[at].value
-        }
-    }
-}
-
 // Whether each value that would be written, or put back by an undo, is of its field's type or
 // blank.
 pub spec fn Preview.fits(self, schema: Schema) -> Bool {
@@ -331,37 +273,5 @@ pub proof fn no_change_is_lost(program: Program, earlier: Record, now: Record) {
     every column in 0..now.values.size {
       now.values[column] == earlier.values.get(column) or after.values[column] == now.values[column]
     }
-  }
-}
-
-// A plan is written to `before`, which gives `after`. The record is `seen` when the undo is
-// previewed, and `now` when that's accepted. If it still holds all that was written, the undo puts
-// back what those fields had in `before`, and keeps every other. If not, it writes nothing.
-pub proof fn undo_puts_back_what_was_replaced(
-  plan: Plan,
-  before: Record,
-  seen: Record,
-  now: Record,
-) {
-  claim if plan.settle(before) returns :written(after)
-      and plan.preview_undo(seen) returns :ready(undo)
-      and undo.settle(now) returns outcome {
-    if every write in plan.writes {
-      now.values.get(write.column) == after.values.get(write.column)
-    } {
-      outcome is :written(restored) and every column: Column {
-        source = if any write in plan.writes { write.column == column } { before } else { now }
-        restored.values.get(column) == source.values.get(column)
-      }
-    } else {
-      outcome is :set_aside(_)
-    }
-  }
-}
-
-// So if nobody has touched the record, undoing leaves it just as it was before the edit.
-pub proof fn undo_leaves_no_trace(plan: Plan, before: Record) {
-  claim if plan.settle(before) returns :written(after) and plan.preview_undo(after) returns row {
-    row is :ready(undo) and if undo.settle(after) returns outcome { outcome == :written(before) }
   }
 }

@@ -3,17 +3,17 @@ import ./samples { today }
 import ./schema { Field, Schema }
 import ./value { Number }
 
-const scope = Scope {
+pub const scope = Scope {
   schema: Schema { fields: ["a", "b", "c", "d"].map(name => Field { name, kind: :number }) },
   today,
 }
 
-const a: Column = 0
-const b: Column = 1
-const c: Column = 2
-const d: Column = 3
+pub const a: Column = 0
+pub const b: Column = 1
+pub const c: Column = 2
+pub const d: Column = 3
 
-fn program(filter: Str, assignments: [(Column, Str)]) -> Program {
+pub fn program(filter: Str, assignments: [(Column, Str)]) -> Program {
   Program {
     schema: scope.schema,
     filter: parser.parse(filter, scope, :boolean),
@@ -23,11 +23,11 @@ fn program(filter: Str, assignments: [(Column, Str)]) -> Program {
   }
 }
 
-fn row(numbers: [Number]) -> Record {
+pub fn row(numbers: [Number]) -> Record {
   Record { values: numbers.map(number => Value.number(number)) }
 }
 
-fn plan_for(program: Program, record: Record) -> Plan {
+pub fn plan_for(program: Program, record: Record) -> Plan {
   some(:ready(plan)) = program.preview(record) else panic("the row should be ready")
   plan
 }
@@ -74,29 +74,4 @@ test "a row whose filter or formula has no result fails, and one that's left out
     problem: :division_by_zero,
     seen: [Cell { column: b, value: zero }],
   })
-}
-
-fn undo_of(plan: Plan, record: Record) -> Plan {
-  :ready(undo) = plan.preview_undo(record) else panic("the row should be ready")
-  undo
-}
-
-test "an undo watches and puts back only the fields that were written" {
-  plan = plan_for(program("a = 1", [(c, "b * 10"), (d, "c")]), row([1, 2, 3, 4]))
-  undo = undo_of(plan, row([8, 8, 20, 3]))
-  expect undo.settle(row([9, 9, 20, 3])) == :written(row([9, 9, 3, 4]))
-  expect undo.settle(row([8, 8, 20, 4])) == :set_aside(:changed([d]))
-}
-
-test "an undo puts back a blank" {
-  before = scope.schema.blank_record().with_cells([Cell { column: a, value: :number(1) }])
-  plan = plan_for(program("true", [(a, "b"), (b, "a")]), before)
-  :written(after) = plan.settle(before) else panic("nothing has changed")
-  expect undo_of(plan, after).settle(after) == :written(before)
-}
-
-test "a row can't be undone if one written field differs" {
-  plan = plan_for(program("a = 1", [(c, "b * 10"), (d, "c")]), row([1, 2, 3, 4]))
-  expect plan.preview_undo(row([8, 8, 20, 4]))
-    == :blocked(:changed_since([Cell { column: d, value: :number(4) }]))
 }

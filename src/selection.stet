@@ -1,10 +1,9 @@
-// Previews a recipe's formulas on a table's records, or previews an edit's undo.
+// Previews a recipe's formulas on a table's records.
 import error
 import time { Date }
 import ./compiler
 import ./mass_edit { Recipe, Unwritten }
 import ./plan { Preview, Program }
-import ./row_status
 import ./schema { Record }
 import ./sizes
 import ./state { State }
@@ -21,7 +20,7 @@ pub type Selection {
   pub readonly program: Program,
   pub readonly refresh: Refresh? = none,
   pub readonly rows: Map<Text, Preview> = Map(),  // by the record's id
-  bytes: Int = 0,
+  pub readonly bytes: Int = 0,
   limits: Limits,
 }
   claim every _, preview in @rows { preview.fits(@program.schema) and preview is not :blocked(_) }
@@ -174,82 +173,6 @@ fn of_rows(
   }
 
   selection
-}
-
-// Previews the undo of each of an edit's written rows, by the record's id.
-//
-// An undo can't be split, so it's never refused for its size. A ready row is no larger than the
-// original's, and accepting it shrinks back what that made grow. Only the changed values in its
-// blocked rows can take it past the limit, and then it lists none of them.
-pub fn of_written(state: State, id: Str, limits: Limits = Limits {}) -> Map<Text, Preview> {
-  claim succeeds == (state.edits.row(id) is not none)
-  claim if succeeds {
-    any lists_changes: Bool {
-      every record_id: Text {
-        is_undo_row(state, id, record_id, result.get(record_id), lists_changes)
-      }
-    }
-  }
-
-  original = state.mass_edit(id)
-  var rows = Map<Text, Preview>(), bytes = 0, has_room = true
-  if original.status is not :accepted(_) { return rows }  // This only saves visiting each row.
-
-  table_name = original.table_name()
-  for row in state.previews.all().under(id) {
-    invariant every each: Text {
-      if _rest.rows_left().has((id, each)) {
-        not rows.has(each)
-      } else {
-        is_undo_row(state, id, each, rows.get(each), has_room)
-      }
-    }
-
-    (key, written) = (row.key(), row.value())
-    if row_status.of_row(state, original, key, written) is not :written { continue }
-    :ready(plan) = written else panic("only a row that was ready is written")
-    record_id = key.1
-
-    // The records may have grown to gigabytes in all, so they aren't copied.
-    preview = state.records.read(
-      (table_name, record_id),
-      record => plan.preview_undo(record, has_room),
-    ) else :blocked(:record_deleted)
-    bytes += sizes.of_preview(preview)
-    rows[record_id] = preview
-    if has_room and bytes > limits.bytes {
-      has_room = false
-      drop_changed_values(edit rows)
-    }
-  }
-
-  rows
-}
-
-fn drop_changed_values(edit rows: Map<Text, Preview>) {
-  for _, edit preview in rows {
-    if preview is :blocked(:changed_since(_)) { preview = :blocked(:changed_since([])) }
-  }
-}
-
-// Whether this is what the edit's undo should have for the record, which is none unless the edit's
-// own row is `written`.
-pub spec fn is_undo_row(
-  state: State,
-  id: Text,
-  record_id: Text,
-  row: Preview?,
-  lists_changes: Bool,
-) -> Bool {
-  if state.edits.row(id) is some(original)
-      and original.status is :accepted(_)
-      and state.has_written(id, record_id)
-      and state.previews.row((id, record_id)) is some(:ready(plan)) {
-    current = state.records.row((original.table_name(), record_id))
-    row is some(preview) and plan.is_undone_by(preview, current, lists_changes)
-  } else {
-    row is none
-  }
 }
 
 // Whether its row for this id is the record's preview. It has none if there's no such record, or

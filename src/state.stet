@@ -317,8 +317,7 @@ fn is_new_undo(before: State, after: State, id: Str, undo_id: Str) -> Bool {
     and after.edits.get(undo_id)?.undo_of() == id
 }
 
-// This doesn't call `row_status.of_row` or `Plan.preview_undo`, so their mistakes can't be repeated
-// here.
+// This doesn't call row_status or undo_preview, so their mistakes can't be repeated here.
 fn reverses_written_rows(before: State, after: State, id: Str, undo: Undo) -> Bool {
   some(MassEdit { origin: :formulas(recipe), status: :accepted(_), .. }) =
     before.edits.get(undo.original_id) else return false
