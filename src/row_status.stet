@@ -19,8 +19,12 @@ pub data Counts is Json {
 
 // `owner` is the row's edit, and `key` has the ids of that edit and the record.
 pub fn of_row(state: State, owner: MassEdit, key: (Text, Text), preview: Preview) -> RowStatus {
-  if preview is not :ready(_) { return :failed }
+  if preview is :ready(_) { of_ready_row(state, owner, key) } else { :failed }
+}
 
+// The same for a row that was previewed as ready. This lets an undo pass over most rows that aren't
+// written without unpacking them.
+pub fn of_ready_row(state: State, owner: MassEdit, key: (Text, Text)) -> RowStatus {
   match owner.status {
     :pending => :ready
     :rejected(_) => :discarded

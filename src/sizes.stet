@@ -20,7 +20,7 @@ pub fn of_preview(preview: Preview) -> Int {
   }
 }
 
-fn of_cells(cells: [Cell]) -> Int { cells.sum(cell => 8 + of_value(cell.value)) }
+pub fn of_cells(cells: [Cell]) -> Int { cells.sum(cell => 8 + of_value(cell.value)) }
 
 fn of_value(value: Value) -> Int {
   if value is :text(text) { 16 + text.size } else { 16 }

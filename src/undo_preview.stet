@@ -9,8 +9,8 @@ import ./value { Value }
 // Previews the undo of each of an edit's written rows, by the record's id.
 //
 // An undo can't be split, so it's never refused for its size. A ready row is no larger than the
-// original's, and accepting it shrinks back what that made grow. Only the changed values in its
-// blocked rows can take it past the limit, and then it lists none of them.
+// original's, and accepting it shrinks back what that made grow. Only the values in changed rows
+// can take it past the limit. So the rows are made without those, and get them if they all fit.
 pub fn of_edit(
   state: State,
   id: Str,
@@ -26,7 +26,8 @@ pub fn of_edit(
   }
 
   original = state.mass_edit(id)
-  var rows = Map<Text, Preview>(), bytes = 0, lists_changes = true
+  var rows = Map<Text, Preview>(), bytes = 0
+  var changed_values: Map<Text, List<Cell>>? = Map()      // by the record's id, while they fit
   if original.status is not :accepted(_) { return rows }  // This only saves visiting each row.
 
   table_name = original.table_name()
@@ -35,51 +36,78 @@ pub fn of_edit(
       if _rest.rows_left().has((id, each)) {
         not rows.has(each)
       } else {
-        is_undo_row(state, id, each, rows.get(each), lists_changes)
+        is_undo_row(state, id, each, rows.get(each), false)
       }
     }
 
-    (key, written) = (row.key(), row.value())
-    if row_status.of_row(state, original, key, written) is not :written { continue }
-    :ready(plan) = written else panic("only a row that was ready is written")
-    record_id = key.1
+    invariant if changed_values is some(values) {
+      every each: Text {
+        if _rest.rows_left().has((id, each)) {
+          not values.has(each)
+        } else {
+          is_undo_row(state, id, each, with_values(rows.get(each), values.get(each)), true)
+        }
+      }
+    }
+
+    key = row.key()
+    if row_status.of_ready_row(state, original, key) is not :written { continue }
+    :ready(plan) = row.value() else continue
 
     // The records may have grown to gigabytes in all, so they aren't copied.
-    preview = state.records.read(
-      (table_name, record_id),
-      record => of_plan(plan, record, lists_changes),
-    ) else :blocked(:record_deleted)
+    preview: Preview = state.records.read((table_name, key.1), record => {
+      match of_plan(plan, record) {
+        :ready(undo) => Preview.ready(undo)
+        :changed(columns) => {
+          if edit changed_values is some(values) {
+            cells = record.cells(columns)
+            bytes += sizes.of_cells(cells)
+            values[key.1] = cells
+          }
+
+          :blocked(:changed_since([]))
+        }
+      }
+    }) else :blocked(:record_deleted)
+
     bytes += sizes.of_preview(preview)
-    rows[record_id] = preview
-    if lists_changes and bytes > max_bytes {
-      lists_changes = false
-      drop_changed_values(edit rows)
-    }
+    rows[key.1] = preview
+    if bytes > max_bytes { changed_values = none }
   }
 
+  add_values(edit rows, changed_values.take() else return rows)
   rows
 }
 
-fn drop_changed_values(edit rows: Map<Text, Preview>) {
-  for _, edit preview in rows {
-    if preview is :blocked(:changed_since(_)) { preview = :blocked(:changed_since([])) }
+fn add_values(edit rows: Map<Text, Preview>, take values: Map<Text, List<Cell>>) {
+  claim every each: Text {
+    rows.get(each) == with_values((old rows).get(each), (old values).get(each))
+  }
+
+  for record_id, edit cells in values {
+    invariant every each: Text {
+      added = if _rest.has(each) { none } else { (old values).get(each) }
+      rows.get(each) == with_values((old rows).get(each), added)
+    }
+
+    rows[record_id] = :blocked(:changed_since(replace(edit cells, [])))
   }
 }
 
+// The plan that takes back what was written, or the written fields that no longer hold it.
+type Reversal = ready(Plan) | changed(List<Column>)
+
 // Previews the undo of a plan that was written, for the record as it is now.
-fn of_plan(plan: Plan, record: Record, lists_changes: Bool = true) -> Preview {
-  claim is_undone_by(plan, result, record, lists_changes)
+fn of_plan(plan: Plan, record: Record) -> Reversal {
+  claim (result is :ready(_)) == still_holds(record, plan)
+  claim if result is :ready(undo) { reverses(undo, plan) }
+  claim if result is :changed(columns) { are_changed(columns, plan, record) }
 
   changed = plan.writes.filter(write => record.values[write.column] != write.value)
-  if not changed.is_empty() {
-    if not lists_changes { return :blocked(:changed_since([])) }
-    return :blocked(:changed_since(record.cells(changed.map(write => write.column))))
-  }
+  if not changed.is_empty() { return :changed(changed.map(write => write.column)) }
 
-  writes = plan.writes.map(Write { column, .. } => Write {
-    column,
-    value: replaced(plan, column),
-    reads: [],
+  writes = plan.writes.map(Write { column, .. } => {
+    Write { column, value: replaced(plan, column), reads: [] }
   })
 
   seen = plan.writes.map(write => Cell { column: write.column, value: write.value })
@@ -113,10 +141,15 @@ pub spec fn is_undo_row(
   }
 }
 
+spec fn with_values(row: Preview?, values: List<Cell>?) -> Preview? {
+  cells = values else return row
+  :blocked(:changed_since(cells))
+}
+
 // Whether this is the right row for the plan's undo, given the record as it is now.
 spec fn is_undone_by(plan: Plan, row: Preview, current: Record?, lists_changes: Bool) -> Bool {
   record = current else return row is :blocked(:record_deleted)
-  if every write in plan.writes { record.values.get(write.column) == write.value } {
+  if still_holds(record, plan) {
     row is :ready(undo) and reverses(undo, plan)
   } else if not lists_changes {
     row is :blocked(:changed_since(cells)) and cells.is_empty()
@@ -128,6 +161,20 @@ spec fn is_undone_by(plan: Plan, row: Preview, current: Record?, lists_changes: 
           write.column == column and record.values.get(column) != write.value
         }
       }
+  }
+}
+
+// Whether the record holds all that the plan wrote.
+spec fn still_holds(record: Record, plan: Plan) -> Bool {
+  every write in plan.writes { record.values.get(write.column) == write.value }
+}
+
+// Whether these are just the fields that the plan wrote, and in which the record now differs.
+spec fn are_changed(columns: [Column], plan: Plan, record: Record) -> Bool {
+  every column: Column {
+    columns.has(column) == any write in plan.writes {
+      write.column == column and record.values.get(column) != write.value
+    }
   }
 }
 

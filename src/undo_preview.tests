@@ -25,8 +25,7 @@ test "an undo puts back a blank" {
 
 test "a row can't be undone if one written field differs" {
   plan = plan_for(program("a = 1", [(c, "b * 10"), (d, "c")]), row([1, 2, 3, 4]))
-  expect of_plan(plan, row([8, 8, 20, 4]))
-    == :blocked(:changed_since([Cell { column: d, value: :number(4) }]))
+  expect of_plan(plan, row([8, 8, 20, 4])) == :changed([d])
 }
 
 // Has the edit e set every note by this formula. Returns how many bytes it took of its limit.
