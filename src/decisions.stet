@@ -1,4 +1,6 @@
 // What happens to the stored data when an edit is submitted, decided or deleted.
+part guarantees
+
 import error
 import ./access { Role }
 import ./formula { meaning }
@@ -78,70 +80,35 @@ pub fn submit_undo(edit state: State, id: Str, original_id: Str, by: Stamp) {
   add_pending(edit state, id, :undo(Undo { table_name, original_id }), rows, by)
 }
 
-// This doesn't look at the records, so nothing that happens to them can stop an undo.
-spec fn may_undo(state: State, id: Text) -> Bool {
-  state.edits.row(id) is some(MassEdit { origin: :formulas(_), status: :accepted(_), .. })
-    and state.pending_undo_of(id) is none
-    and any record_id: Text { state.has_written(id, record_id) }
-}
-
-fn add_pending(
-  edit state: State,
-  id: Str,
-  origin: Origin,
-  rows: Map<Text, Preview>,
-  by: Stamp,
-  refresh_of: Text? = none,
-) {
-  claim every record_id: Text { state.previews.row((id, record_id)) == rows.get(record_id) }
-  claim every other: Text, each: Text {
-    other == id or state.previews.row((other, each)) == (old state).previews.row((other, each))
+pub fn reject(edit state: State, id: Str, by: Stamp, role: Role) {
+  pending = pending_edit(state, id)
+  if not access.may_reject(role, by.member_id, pending.submitted.member_id) {
+    fail error.forbidden("only a manager can reject someone else's edit", code: "not_allowed")
   }
 
-  if state.previews.count_under(id) != 0 { panic("a new id has no rows") }
-  for record_id, preview in rows {
-    invariant every other: Text, each: Text {
-      other == id or state.previews.row((other, each)) == (old state).previews.row((other, each))
+  state.edits.put(id, MassEdit { ..pending, status: :rejected(by) })
+}
+
+// Frees the space that a decided edit takes. What it wrote stays written.
+pub fn delete(edit state: State, id: Str) {
+  decided = state.mass_edit(id)
+  if decided.status is :pending {
+    fail error.conflict("accept or reject the edit first", code: "still_pending")
+  }
+
+  // Once it's gone, nothing would show the earlier edit that this fresh preview was rejected.
+  if decided.status is :rejected(_) and decided.refresh_of is some(earlier_id) {
+    for kind in Unwritten.all {
+      if state.edits.get(earlier_id)?.latest_refresh(kind) == id {
+        set_latest_refresh(edit state, earlier_id, kind, none)
+      }
     }
-
-    invariant every each: Text {
-      state.previews.row((id, each)) == if _rest.has(each) { none } else { rows.get(each) }
-    }
-
-    state.previews.insert((id, record_id), preview)
   }
 
-  ready = rows.count((_, preview) => preview is :ready(_))
-  state.edits.insert(id, MassEdit {
-    origin,
-    submitted: by,
-    ready,
-    failed: rows.size - ready,
-    refresh_of,
-  })
-}
-
-spec fn may_submit(state: State, selected: Selection) -> Bool {
-  some(Refresh { earlier_id, kind }) = selected.refresh else return true
-  earlier = state.edits.row(earlier_id) else return false
-  last_id = earlier.latest_refresh(kind) else return true
-  state.edits.row(last_id)?.status is some(:rejected(_))
-}
-
-// Whether the edit's stored rows are the selection's, with none added or left out.
-spec fn has_rows_of(state: State, id: Text, selected: Selection) -> Bool {
-  every record_id: Text {
-    state.previews.row((id, record_id)) == selected.rows.get(record_id)
-  }
-}
-
-fn set_latest_refresh(edit state: State, id: Str, kind: Unwritten, fresh_id: Text?) {
-  earlier = state.mass_edit(id)
-  if earlier.status is not :accepted(_) { panic("only an accepted edit is refreshed") }
-  state.edits.put(id, match kind {
-    :set_aside => MassEdit { ..earlier, latest_set_aside_refresh: fresh_id }
-    :failed => MassEdit { ..earlier, latest_failed_refresh: fresh_id }
-  })
+  _ = state.previews.remove_range(:under(id))
+  _ = state.conflicts.remove_range(:under(id))
+  _ = state.undone.remove_range(:under(id))
+  state.edits.remove(id)
 }
 
 // Writes each ready row whose preview still stands, and sets the other ready rows aside. Each row
@@ -212,6 +179,83 @@ pub fn accept(edit state: State, id: Str, by: Stamp) {
   state.edits.put(id, MassEdit { ..pending, status: :accepted(by) })
 }
 
+fn pending_edit(state: State, id: Str) -> MassEdit {
+  found = state.mass_edit(id)
+  if found.status is not :pending {
+    fail error.conflict("the edit has already been decided", code: "already_decided")
+  }
+
+  found
+}
+
+fn set_latest_refresh(edit state: State, id: Str, kind: Unwritten, fresh_id: Text?) {
+  earlier = state.mass_edit(id)
+  if earlier.status is not :accepted(_) { panic("only an accepted edit is refreshed") }
+  state.edits.put(id, match kind {
+    :set_aside => MassEdit { ..earlier, latest_set_aside_refresh: fresh_id }
+    :failed => MassEdit { ..earlier, latest_failed_refresh: fresh_id }
+  })
+}
+
+fn add_pending(
+  edit state: State,
+  id: Str,
+  origin: Origin,
+  rows: Map<Text, Preview>,
+  by: Stamp,
+  refresh_of: Text? = none,
+) {
+  claim every record_id: Text { state.previews.row((id, record_id)) == rows.get(record_id) }
+  claim every other: Text, each: Text {
+    other == id or state.previews.row((other, each)) == (old state).previews.row((other, each))
+  }
+
+  if state.previews.count_under(id) != 0 { panic("a new id has no rows") }
+  for record_id, preview in rows {
+    invariant every other: Text, each: Text {
+      other == id or state.previews.row((other, each)) == (old state).previews.row((other, each))
+    }
+
+    invariant every each: Text {
+      state.previews.row((id, each)) == if _rest.has(each) { none } else { rows.get(each) }
+    }
+
+    state.previews.insert((id, record_id), preview)
+  }
+
+  ready = rows.count((_, preview) => preview is :ready(_))
+  state.edits.insert(id, MassEdit {
+    origin,
+    submitted: by,
+    ready,
+    failed: rows.size - ready,
+    refresh_of,
+  })
+}
+
+// The rest is only for the claims above, and for those in guarantees.stet.
+
+spec fn may_submit(state: State, selected: Selection) -> Bool {
+  some(Refresh { earlier_id, kind }) = selected.refresh else return true
+  earlier = state.edits.row(earlier_id) else return false
+  last_id = earlier.latest_refresh(kind) else return true
+  state.edits.row(last_id)?.status is some(:rejected(_))
+}
+
+// Whether the edit's stored rows are the selection's, with none added or left out.
+spec fn has_rows_of(state: State, id: Text, selected: Selection) -> Bool {
+  every record_id: Text {
+    state.previews.row((id, record_id)) == selected.rows.get(record_id)
+  }
+}
+
+// This doesn't look at the records, so nothing that happens to them can stop an undo.
+spec fn may_undo(state: State, id: Text) -> Bool {
+  state.edits.row(id) is some(MassEdit { origin: :formulas(_), status: :accepted(_), .. })
+    and state.pending_undo_of(id) is none
+    and any record_id: Text { state.has_written(id, record_id) }
+}
+
 // Whether `id` is an undo of that stored edit, and accepting it now would write this record.
 spec fn undoes(state: State, id: Text, original_id: Text, record_id: Text) -> Bool {
   state.edits.row(id)?.origin is some(:undo(undo))
@@ -241,101 +285,4 @@ spec fn is_settled(
   } else {
     now == was and conflict is some(reason) and plan.is_explained_by(reason, was)
   }
-}
-
-// Joins the claims above into the spec's rules, for one record from its preview to the accept.
-// `previewed` is the record that the selection saw, or none if it saw none with this id. Anything
-// may happen to the records between then and `before`, which is the data just before the accept.
-pub proof fn from_preview_to_accept(
-  selected: Selection,
-  previewed: Record?,
-  before: State,
-  after: State,
-  id: Text,
-  record_id: Text,
-) {
-  spec table_name = selected.recipe.table_name
-
-  // `of_table`, `of_set_aside` and `of_failed` claim the first. `submit` claims the second, which
-  // stays true since a preview never changes. `accept` claims the third.
-  require selected.is_right_about(record_id, previewed)
-  require has_rows_of(before, id, selected)
-  require is_settled(before, after, id, table_name, record_id)
-
-  spec program = selected.program
-  spec was = before.records.row((table_name, record_id))
-  spec now = after.records.row((table_name, record_id))
-  spec conflict = after.conflicts.row((id, record_id))
-  spec has_no_new_conflict = conflict == before.conflicts.row((id, record_id))
-  claim if previewed is some(earlier) and program.is_ready_for(earlier) {
-    if was is some(record) and has_same_inputs(program, earlier, record) {
-      now is some(written)
-        and is_edited_from(written, record, program, earlier)
-        and is_edited_from(written, record, program, record)
-        and has_no_new_conflict
-    } else {
-      now == was and conflict is not none
-    }
-  } else {
-    now == was and has_no_new_conflict
-  }
-}
-
-spec fn has_same_inputs(program: Program, earlier: Record, record: Record) -> Bool {
-  every column: Column {
-    if program.relies_on(earlier, column) {
-      record.values.get(column) == earlier.values.get(column)
-    }
-  }
-}
-
-// Whether `written` is `record`, with each assigned field set to its formula's result for `inputs`.
-spec fn is_edited_from(written: Record, record: Record, program: Program, inputs: Record) -> Bool {
-  (every each in program.assignments {
-    written.values.get(each.column) == meaning(each.formula, inputs)
-  })
-    and every column: Column {
-      written.values.get(column) == record.values.get(column)
-        or any each in program.assignments { each.column == column }
-    }
-}
-
-pub fn reject(edit state: State, id: Str, by: Stamp, role: Role) {
-  pending = pending_edit(state, id)
-  if not access.may_reject(role, by.member_id, pending.submitted.member_id) {
-    fail error.forbidden("only a manager can reject someone else's edit", code: "not_allowed")
-  }
-
-  state.edits.put(id, MassEdit { ..pending, status: :rejected(by) })
-}
-
-// Frees the space that a decided edit takes. What it wrote stays written.
-pub fn delete(edit state: State, id: Str) {
-  decided = state.mass_edit(id)
-  if decided.status is :pending {
-    fail error.conflict("accept or reject the edit first", code: "still_pending")
-  }
-
-  // Once it's gone, nothing would show the earlier edit that this fresh preview was rejected.
-  if decided.status is :rejected(_) and decided.refresh_of is some(earlier_id) {
-    for kind in Unwritten.all {
-      if state.edits.get(earlier_id)?.latest_refresh(kind) == id {
-        set_latest_refresh(edit state, earlier_id, kind, none)
-      }
-    }
-  }
-
-  _ = state.previews.remove_range(:under(id))
-  _ = state.conflicts.remove_range(:under(id))
-  _ = state.undone.remove_range(:under(id))
-  state.edits.remove(id)
-}
-
-fn pending_edit(state: State, id: Str) -> MassEdit {
-  found = state.mass_edit(id)
-  if found.status is not :pending {
-    fail error.conflict("the edit has already been decided", code: "already_decided")
-  }
-
-  found
 }

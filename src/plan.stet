@@ -229,49 +229,3 @@ pub spec fn is_result_of(after: Record, before: Record, writes: [Write]) -> Bool
         or any write in writes { write.column == column }
     }
 }
-
-// A record is previewed as `earlier`, and has become `now` by the time that the edit is accepted.
-// It's set aside exactly when a field that the edit relied on is different.
-pub proof fn set_aside_exactly_when_needed(program: Program, earlier: Record, now: Record) {
-  require program.schema.allows(earlier)
-  claim if program.preview(earlier) returns some(:ready(plan))
-      and plan.settle(now) returns outcome {
-    (outcome is :set_aside(_)) == any column: Column {
-      program.relies_on(earlier, column) and now.values.get(column) != earlier.values.get(column)
-    }
-  }
-}
-
-// Its conflict then names each of those fields, and no other.
-pub proof fn conflict_names_what_changed(program: Program, earlier: Record, now: Record) {
-  require program.schema.allows(earlier)
-  claim if program.preview(earlier) returns some(:ready(plan))
-      and plan.settle(now) returns :set_aside(conflict) {
-    conflict is :changed(columns) and every column: Column {
-      columns.has(column)
-        == (program.relies_on(earlier, column)
-          and now.values.get(column) != earlier.values.get(column))
-    }
-  }
-}
-
-// Whatever has changed in between, a row that's written gets no stale result: the filter still
-// selects it, and each formula gives the previewed value for the record just before the edit.
-pub proof fn nothing_stale_is_written(program: Program, earlier: Record, now: Record) {
-  require program.schema.allows(earlier)
-  claim if program.preview(earlier) returns some(:ready(plan))
-      and plan.settle(now) returns :written(after) {
-    program.gives(now, plan.writes) and is_result_of(after, now, plan.writes)
-  }
-}
-
-// Whatever anyone has changed in between is still there afterward.
-pub proof fn no_change_is_lost(program: Program, earlier: Record, now: Record) {
-  require program.schema.allows(earlier)
-  claim if program.preview(earlier) returns some(:ready(plan))
-      and plan.settle(now) returns :written(after) {
-    every column in 0..now.values.size {
-      now.values[column] == earlier.values.get(column) or after.values[column] == now.values[column]
-    }
-  }
-}
