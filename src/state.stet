@@ -1,5 +1,5 @@
 // The stored data, and the rules that every change to it has to follow.
-part rules/fresh_previews, rules/undos
+part rules/accepting, rules/fresh_previews, rules/undos
 
 import error
 import server/saved_state { Tx }
@@ -127,18 +127,6 @@ pub State is saved_state.Stored {
 
     fresh_preview_rules(before, after, edit tx)
 
-    aside_by_acceptance = conflicts.all_changes(before.conflicts, ((id, _), _, new_row) => {
-      if new_row is none {
-        not edits.has(id)
-      } else {
-        is_acceptance(before.edits.get(id), edits.get(id))
-      }
-    })
-
-    kept_aside_by_acceptance =
-      tx.keeps_rule("only accepting sets a row aside, and it stays there", aside_by_acceptance)
-    proved require kept_aside_by_acceptance
-
     undo_rules(before, after, edit tx)
 
     accepted_by_manager = edits.all_changes(before.edits, (_, old_edit, new_edit) => {
@@ -157,23 +145,7 @@ pub State is saved_state.Stored {
       tx.keeps_rule("only a manager deletes an edit, or rejects someone else's", dropped_by_manager)
     proved require kept_dropped_by_manager
 
-    as_previewed = edits.all_changes(before.edits, (id, old_edit, new_edit) => {
-      not is_acceptance(old_edit, new_edit) or writes_only_previewed_values(before, after, id)
-    })
-
-    kept_as_previewed = tx.keeps_rule("accepting writes only what the preview showed", as_previewed)
-    proved require kept_as_previewed
-
-    records_untouched = records.all_changes(before.records, (_, _, _) => false)
-    only_accepting_writes = edits.all_changes(before.edits, (_, old_edit, new_edit) => {
-      records_untouched or is_acceptance(old_edit, new_edit)
-    })
-
-    kept_only_accepting_writes = tx.keeps_rule(
-      "submitting, refreshing, rejecting or deleting an edit changes no record",
-      only_accepting_writes,
-    )
-    proved require kept_only_accepting_writes
+    accepting_rules(before, after, edit tx)
 
     // Accepting copies values from a preview, so `records_fit` rests on what was saved earlier.
     if not tx.skips_proof {
@@ -210,25 +182,4 @@ fn is_next_step(was: MassEdit, new: MassEdit) -> Bool {
     }
     :rejected(_) => false
   }
-}
-
-fn is_acceptance(old_edit: MassEdit?, new_edit: MassEdit?) -> Bool {
-  old_edit?.status is some(:pending) and new_edit?.status is some(:accepted(_))
-}
-
-// This doesn't call `Plan.settle`, so that a mistake there can't be repeated here.
-fn writes_only_previewed_values(before: State, after: State, id: Str) -> Bool {
-  edited_table = before.edits.get(id)?.table_name() else return false
-  after.records.all_changes(before.records, ((table_name, record_id), old_record, new_record) => {
-    (some(was), some(new)) = (old_record, new_record) else return false
-    some(:ready(plan)) = before.previews.get((id, record_id)) else return false
-    table_name == edited_table
-      and plan.seen.all(cell => was.values.get(cell.column) == cell.value)
-      and every column, value in new.values {
-        match plan.writes.first_where(write => write.column == column) {
-          some(write) => value == write.value
-          none => value == was.values.get(column)
-        }
-      }
-  })
 }
