@@ -1,5 +1,5 @@
 // The stored data, and the rules that every change to it has to follow.
-part rules/accepting, rules/fresh_previews, rules/undos
+part rules/accepting, rules/edits, rules/fresh_previews, rules/undos
 
 import error
 import server/saved_state { Tx }
@@ -104,26 +104,7 @@ pub State is saved_state.Stored {
 
     tx.guard_rule("a record fits its table", records_fit)
 
-    // A row can only be added along with its edit, or removed along with it.
-    is_frozen = previews.all_changes(before.previews, ((id, _), old_row, new_row) => {
-      (old_row is none and not before.edits.has(id) and edits.has(id))
-        or (new_row is none and not edits.has(id))
-    })
-
-    kept_is_frozen = tx.keeps_rule("a preview never changes", is_frozen)
-    proved require kept_is_frozen
-
-    moves_forward = edits.all_changes(before.edits, (_, old_edit, new_edit) => {
-      match (old_edit, new_edit) {
-        (none, some(new)) => new.status is :pending
-        (some(was), some(new)) => is_next_step(was, new)
-        (was, none) => was?.status is not some(:pending)
-      }
-    })
-
-    kept_moves_forward =
-      tx.keeps_rule("an edit is decided once, as it was submitted", moves_forward)
-    proved require kept_moves_forward
+    edit_rules(before, after, edit tx)
 
     fresh_preview_rules(before, after, edit tx)
 
@@ -172,14 +153,3 @@ pub spec fn State.is_valid(self) -> Bool {
 }
 
 pub proof fn new_state_is_valid() { claim State {}.is_valid() }
-
-fn is_next_step(was: MassEdit, new: MassEdit) -> Bool {
-  match was.status {
-    :pending => new == MassEdit { ..was, status: new.status }
-    :accepted(_) => {
-      MassEdit { latest_set_aside_refresh, latest_failed_refresh, latest_undo, .. } = new
-      new == MassEdit { ..was, latest_set_aside_refresh, latest_failed_refresh, latest_undo }
-    }
-    :rejected(_) => false
-  }
-}
