@@ -1,5 +1,5 @@
 // The stored data, and the rules that every change to it has to follow.
-part rules/accepting, rules/edits, rules/fresh_previews, rules/undos
+part rules/accepting, rules/edits, rules/fresh_previews, rules/roles, rules/undos
 
 import error
 import server/saved_state { Tx }
@@ -81,21 +81,12 @@ pub State is saved_state.Stored {
     // A new table won't compile until it's listed here.
     State { tables, records, edits, previews, conflicts, undone } = after
 
-    // So whoever changes a role is an admin who's left. It's only guarded, since a proof doesn't
-    // know that a change starts with no new roles.
-    by_another_admin =
-      tx.members.new_roles().all(new => tx.role >= Role.admin.rank and new.id != tx.user_id)
-    tx.guard_rule("only an admin changes a role, and never their own", by_another_admin)
+    role_rules(before, after, edit tx)
 
     // Records and previews refer to fields by position, and formulas were checked against them.
     fields_fixed = tables.all_old_rows(before.tables, _ => false)
     kept_fields_fixed = tx.keeps_rule("a table's fields never change", fields_fixed)
     proved require kept_fields_fixed
-
-    is_manager = tx.role >= Role.manager.rank
-    added_by_manager = tables.all_changes(before.tables, (_, _, _) => is_manager)
-    kept_added_by_manager = tx.keeps_rule("only a manager adds a table", added_by_manager)
-    proved require kept_added_by_manager
 
     records_fit = records.all_changes(before.records, ((name, _), _, new) => {
       record = new else return true
@@ -109,22 +100,6 @@ pub State is saved_state.Stored {
     fresh_preview_rules(before, after, edit tx)
 
     undo_rules(before, after, edit tx)
-
-    accepted_by_manager = edits.all_changes(before.edits, (_, old_edit, new_edit) => {
-      is_manager or not is_acceptance(old_edit, new_edit)
-    })
-
-    kept_accepted_by_manager = tx.keeps_rule("only a manager accepts an edit", accepted_by_manager)
-    proved require kept_accepted_by_manager
-
-    dropped_by_manager = edits.all_changes(before.edits, (_, _, new_edit) => {
-      new = new_edit else return is_manager
-      is_manager or new.status is not :rejected(_) or new.submitted.member_id == tx.user_id
-    })
-
-    kept_dropped_by_manager =
-      tx.keeps_rule("only a manager deletes an edit, or rejects someone else's", dropped_by_manager)
-    proved require kept_dropped_by_manager
 
     accepting_rules(before, after, edit tx)
 
