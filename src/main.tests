@@ -60,7 +60,7 @@ test "each route refuses the roles that may not use it" with scenarios {
   access_test.run(with_server, set_up_team, [:shared("/*")])
 }
 
-// This sends thousands of generated requests, and fails if one breaks a rule in state.stet, causes
+// This sends thousands of generated requests, and fails if one breaks a rule in src/rules, causes
 // a panic or gets a 500.
 test "no sequence of requests breaks a rule" (seed: request_search.Seed) with scenarios {
   request_search.run(with_server, seed, set_up_team)

@@ -1,5 +1,5 @@
 // The stored data, and the rules that every change to it has to follow.
-part rules/accepting, rules/edits, rules/fresh_previews, rules/roles, rules/undos
+part rules/accepting, rules/edits, rules/fresh_previews, rules/roles, rules/tables, rules/undos
 
 import error
 import server/saved_state { Tx }
@@ -77,36 +77,23 @@ pub spec fn State.has_written(self, id: Text, record_id: Text) -> Bool {
 pub State is saved_state.Stored {
   keeps_members = true
 
+  // Each subject's rules are in src/rules, with their helpers and tests. A `keeps_rule` is checked
+  // on every change and also proved for every route, and a `guard_rule` is only checked.
   fn rules(before: State, after: State, edit tx: Tx) {
-    // A new table won't compile until it's listed here.
-    State { tables, records, edits, previews, conflicts, undone } = after
+    // A new table won't compile until it's listed here. Give it rules too.
+    State { tables: _, records: _, edits: _, previews: _, conflicts: _, undone: _ } = after
 
     role_rules(before, after, edit tx)
-
-    // Records and previews refer to fields by position, and formulas were checked against them.
-    fields_fixed = tables.all_old_rows(before.tables, _ => false)
-    kept_fields_fixed = tx.keeps_rule("a table's fields never change", fields_fixed)
-    proved require kept_fields_fixed
-
-    records_fit = records.all_changes(before.records, ((name, _), _, new) => {
-      record = new else return true
-      tables.read(name, schema => schema.allows(record)) == true
-    })
-
-    tx.guard_rule("a record fits its table", records_fit)
-
+    table_rules(before, after, edit tx)
     edit_rules(before, after, edit tx)
-
     fresh_preview_rules(before, after, edit tx)
-
     undo_rules(before, after, edit tx)
-
     accepting_rules(before, after, edit tx)
 
-    // Accepting copies values from a preview, so `records_fit` rests on what was saved earlier.
+    // Keep this here. Without a `proved require` of its own, this function wouldn't pass those of
+    // the calls above on to each route, and they couldn't be proved.
     if not tx.skips_proof {
       proved require if before.is_valid() { after.is_valid() }
-      proved require if before.is_valid() { records_fit }
     }
   }
 }

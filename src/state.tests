@@ -1,7 +1,7 @@
-// These tests break each rule in `State.rules` on purpose. The routes never do, so nothing else
-// would notice if a rule were weakened or removed.
-import ./mass_edit { Recipe, Status, Undo }
-import ./plan { Plan, Write }
+// What the tests in src/rules share. Those break each rule on purpose. The routes never do, so
+// nothing else would notice if a rule were weakened or removed.
+import ./mass_edit { Status }
+import ./plan { Write }
 import ./samples { stamp }
 import ./schema { Cell, Field }
 import ./value { Number }
@@ -35,27 +35,6 @@ fn refusal(role: Role, before: State, change: fn(edit State)) -> Text {
   change(edit after)
   saved_state.run_rules(before, after, edit tx)
   tx.broken_rule?.text() else ""
-}
-
-test "only a manager adds a table, and it then stays as it is" {
-  expect refusal(:manager, example(), state => state.tables.put("u", counters)) == ""
-  expect refusal(:analyst, example(), state => state.tables.put("u", counters))
-    == "only a manager adds a table"
-  expect refusal(:admin, example(), state => state.tables.remove("t"))
-    == "a table's fields never change"
-}
-
-test "a record has to fit its table" {
-  expect refusal(:analyst, example(), state => state.records.put(("t", "a"), counter(2))) == ""
-
-  rule = "a record fits its table"
-  misfit = each(
-    Record { values: [] },
-    Record { values: [:text("1")] },
-    Record { values: [:blank, :blank] },
-  )
-  expect refusal(:analyst, example(), state => state.records.put(("t", "a"), misfit)) == rule
-  expect refusal(:analyst, example(), state => state.records.put(("u", "a"), counter(1))) == rule
 }
 
 fn mark_accepted(edit state: State) {

@@ -2,7 +2,7 @@
 // do.
 part of state
 
-inline fn accepting_rules(before: State, after: State, edit tx: Tx) {
+fn accepting_rules(before: State, after: State, edit tx: Tx) {
   as_previewed = after.edits.all_changes(before.edits, (id, old_edit, new_edit) => {
     not is_acceptance(old_edit, new_edit) or writes_only_previewed_values(before, after, id)
   })

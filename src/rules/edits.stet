@@ -1,7 +1,7 @@
 // The rules that keep an edit and its preview as they were submitted.
 part of state
 
-inline fn edit_rules(before: State, after: State, edit tx: Tx) {
+fn edit_rules(before: State, after: State, edit tx: Tx) {
   // A row can only be added along with its edit, or removed along with it.
   is_frozen = after.previews.all_changes(before.previews, ((id, _), old_row, new_row) => {
     (old_row is none and not before.edits.has(id) and after.edits.has(id))

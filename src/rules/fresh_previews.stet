@@ -1,7 +1,7 @@
 // The rules for previewing set-aside and failed rows again.
 part of state
 
-inline fn fresh_preview_rules(before: State, after: State, edit tx: Tx) {
+fn fresh_preview_rules(before: State, after: State, edit tx: Tx) {
   one_fresh_preview = after.edits.all_changes(before.edits, (id, old_edit, new_edit) => {
     new = new_edit else return true
     if old_edit is none and new.refresh_of is some(earlier_id) {

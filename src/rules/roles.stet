@@ -1,7 +1,7 @@
 // The rules for who may make which change.
 part of state
 
-inline fn role_rules(before: State, after: State, edit tx: Tx) {
+fn role_rules(before: State, after: State, edit tx: Tx) {
   // So whoever changes a role is an admin who's left. It's only guarded, since a proof doesn't
   // know that a change starts with no new roles.
   by_another_admin =

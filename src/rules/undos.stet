@@ -1,7 +1,7 @@
 // The rules for asking for an undo, and for marking the rows that it writes.
 part of state
 
-inline fn undo_rules(before: State, after: State, edit tx: Tx) {
+fn undo_rules(before: State, after: State, edit tx: Tx) {
   // This only follows the edit's link, and doesn't search the other edits for undos of it.
   undo_named = after.edits.all_changes(before.edits, (id, old_edit, new_edit) => {
     new = new_edit else return true
