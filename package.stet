@@ -6,5 +6,5 @@ limits src/main.stet
   may read $BACKUP_SENT
   // `including` lets an operator link a subfolder to another disk, which they name in MORE_DATA.
   may edit ($DATA or data) including $MORE_DATA
-  // So a rule in src/state.stet that's proved is proved for every change.
+  // So a rule in src/rules that's proved is proved for every change.
   nobody may use saved_state.Tx.skip_proof

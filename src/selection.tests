@@ -1,16 +1,6 @@
 import ./samples { today }
 import ./schema { Field, Schema }
 
-fn select(limits: Limits) -> Selection {
-  recipe = Recipe {
-    table_name: "notes",
-    filter: "body != 'a'",
-    assignments: [("body", "upper(body)")],
-  }
-
-  of_table(notes(), recipe, today, limits)
-}
-
 // Three notes of 1,000 bytes, and a short one.
 pub fn notes() -> State {
   var state = State {}
@@ -20,6 +10,16 @@ pub fn notes() -> State {
   }
 
   state
+}
+
+fn select(limits: Limits) -> Selection {
+  recipe = Recipe {
+    table_name: "notes",
+    filter: "body != 'a'",
+    assignments: [("body", "upper(body)")],
+  }
+
+  of_table(notes(), recipe, today, limits)
 }
 
 test "a selection that's too large is refused, and never cut short" {
